@@ -1,0 +1,14 @@
+# Notes
+
+## Open questions
+- **Reachable from where?** SPEC.md names no starting state. So a kind is only called unnecessary if every state can still reach all that it could before. A search that always starts in one state may need fewer kinds than that.
+- **Biased under which acceptance rule?** SPEC.md gives none. So any difference between a forward and a reverse probability is reported, which is what plain Metropolis acceptance needs. A sampler that applies a Hastings correction is reported too, and the correction isn't audited.
+- **Is a plateau a trap?** Only if every way off it goes uphill. A search that refuses moves of equal cost can also stop on a plateau that isn't reported.
+
+## Rules that must always hold
+1. A move is reported for a wrong cost exactly when its claimed change differs from the full costs, however large they are.
+2. Two states are reported as uneven exactly when the chances of proposing each from the other differ, as exact fractions, with all moves to the same destination added together.
+3. A move is reported as having no reversal exactly when no move of any kind leads straight back.
+4. If I remove a kind that's called unnecessary, or all the kinds that are said to be removable together, every state can still reach all that it could before.
+5. An audit never comes out clean if some state can't be reached from another, or a move leads outside my states.
+6. A trap can't be left without going uphill and isn't a best solution, and no trap is missed.
