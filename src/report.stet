@@ -1,0 +1,8 @@
+import ./move_graph { StrayMove }
+
+// All that an audit found. It refers to a state by its position in `states`.
+pub data Report<State> {
+  // The states, in the order that they were given.
+  states: List<State>,
+  stray_moves: List<StrayMove<State>>,
+}
