@@ -3,6 +3,7 @@
 
 pub module
 
+import ./src/costs
 import ./src/move_graph
 import ./src/report
 
@@ -10,6 +11,7 @@ pub type Move<State> = move_graph.Move<State>
 pub type Problem = move_graph.Problem
 pub type Report<State> = report.Report<State>
 pub type StrayMove<State> = move_graph.StrayMove<State>
+pub type WrongCost = costs.WrongCost
 
 // Builds the graph of all the moves between `states`, and reports what's wrong with it.
 //
@@ -21,6 +23,6 @@ pub fn audit<State: Key + Copy + Owned, E>(
   cost: fn(State) -> Int fails E,
   moves: fn(State) -> List<Move<State>> fails E,
 ) -> Report<State> fails Problem | E {
-  (_, stray_moves) = move_graph.build(states, cost, moves)
-  Report { states, stray_moves }
+  (graph, stray_moves) = move_graph.build(states, cost, moves)
+  Report { states, wrong_costs: costs.wrong_costs(graph), stray_moves }
 }

@@ -1,8 +1,10 @@
+import ./costs { WrongCost }
 import ./move_graph { StrayMove }
 
 // All that an audit found. It refers to a state by its position in `states`.
 pub data Report<State> {
   // The states, in the order that they were given.
   states: List<State>,
+  wrong_costs: List<WrongCost>,
   stray_moves: List<StrayMove<State>>,
 }

@@ -1,0 +1,41 @@
+import moveaudit { Move, WrongCost }
+import ./searches { Drawn, Search }
+
+test "a change that's off by one is reported, and a right one beside it isn't" {
+  var search = Search([10, 7])
+  search.both_ways("flip", 0, 1)
+  search.moves[0].push(Move { kind: "jump", to: 1, cost_change: -2 })
+  expect search.report().wrong_costs
+    == [WrongCost { kind: "jump", from: 0, index: 1, to: 1, claimed: -2, actual: -3 }]
+}
+
+test "a move that changes nothing has to claim 0" {
+  var search = Search([4])
+  search.moves[0].push(Move { kind: "stay", to: 0, cost_change: 1 })
+  expect search.report().wrong_costs.map(wrong => wrong.actual) == [0]
+}
+
+test "a change that's only right if it wraps around is wrong" {
+  var search = Search([Int.min_value(), Int.max_value()])
+  search.moves[0].push(Move { kind: "up", to: 1, cost_change: -1 })
+  expect search.report().wrong_costs.map(wrong => wrong.actual) == [(i128(1) << 64) - 1]
+}
+
+test "wrong costs and stray moves match a plain search for them" (drawn: Drawn) {
+  search = drawn.search()
+  var wrong = List<(Int, Int)>(), stray = List<(Int, Int)>()
+  for from, moves in search.moves {
+    for index, move in moves {
+      if move.weight == 0 { continue }
+      if move.to >= search.costs.size {
+        stray.push((from, index))
+      } else if search.costs[from] + move.cost_change != search.costs[move.to] {
+        wrong.push((from, index))
+      }
+    }
+  }
+
+  report = search.report()
+  expect report.wrong_costs.map(move => (Int(move.from), Int(move.index))) == wrong
+  expect report.stray_moves.map(move => (Int(move.from), Int(move.index))) == stray
+}

@@ -1,0 +1,51 @@
+// Small searches for the tests to audit, written out as tables. Their states are 0, 1, 2 and so on,
+// so each state is its own position.
+
+import moveaudit { Move, Report, audit }
+
+pub data Search { costs: List<Int>, moves: List<List<Move<Int>>> }
+
+// A search that has a state for each cost, and no moves yet.
+pub fn Search.new(costs: [Int]) -> Search { Search { costs, moves: costs.map(_ => []) } }
+
+// Adds a move whose cost change is right.
+pub fn Search.one_way(edit self, kind: Str, from: Int, to: Int, weight: Int = 1) {
+  @moves[from].push(Move { kind, to, cost_change: @costs[to] - @costs[from], weight })
+}
+
+pub fn Search.both_ways(edit self, kind: Str, a: Int, b: Int) {
+  @one_way(kind, a, b)
+  @one_way(kind, b, a)
+}
+
+pub fn Search.states(self) -> List<Int> { List.filled_by(@costs.size, state => state) }
+
+pub fn Search.report(self) -> Report<Int> {
+  audit(@states(), state => @costs[state], state => @moves[state])
+}
+
+// A generated search has few states, kinds and weights, so that its moves often meet.
+type Few = Int where 0 <= it <= 2
+type Place = Int where 0 <= it <= 6
+data DrawnMove { kind: Few, from: Place, to: Place, weight: Few, is_wrong: Bool, is_two_way: Bool }
+
+pub data Drawn { first_cost: Few, other_costs: List<Few>, moves: List<DrawnMove> }
+  where other_costs.size <= 6
+
+pub fn Drawn.search(self) -> Search {
+  var costs: List<Int> = [@first_cost]
+  for cost in @other_costs { costs.push(cost) }
+
+  var search = Search(costs)
+  for move in @moves {
+    // `to` may be one past the last state, which makes a stray move.
+    from = move.from % costs.size
+    to = move.to % (costs.size + 1)
+    kind = "kind {move.kind}"
+    cost_change = (costs.get(to) else 0) - costs[from] + if move.is_wrong { 1 } else { 0 }
+    search.moves[from].push(Move { kind, to, cost_change, weight: move.weight })
+    if move.is_two_way and to < costs.size { search.one_way(kind, to, from, move.weight) }
+  }
+
+  search
+}
