@@ -4,7 +4,9 @@
 pub module
 
 import ./src/costs
+import ./src/fraction
 import ./src/move_graph
+import ./src/proposals
 import ./src/report
 
 pub type Move<State> = move_graph.Move<State>
@@ -12,6 +14,9 @@ pub type Problem = move_graph.Problem
 pub type Report<State> = report.Report<State>
 pub type StrayMove<State> = move_graph.StrayMove<State>
 pub type WrongCost = costs.WrongCost
+pub type MissingReversal = proposals.MissingReversal
+pub type UnevenPair = proposals.UnevenPair
+pub type Fraction = fraction.Fraction
 
 // Builds the graph of all the moves between `states`, and reports what's wrong with it.
 //
@@ -24,5 +29,12 @@ pub fn audit<State: Key + Copy + Owned, E>(
   moves: fn(State) -> List<Move<State>> fails E,
 ) -> Report<State> fails Problem | E {
   (graph, stray_moves) = move_graph.build(states, cost, moves)
-  Report { states, wrong_costs: costs.wrong_costs(graph), stray_moves }
+  chances = proposals.proposals_of(graph)
+  Report {
+    states,
+    wrong_costs: costs.wrong_costs(graph),
+    stray_moves,
+    missing_reversals: proposals.missing_reversals(graph, chances),
+    uneven_pairs: proposals.uneven_pairs(chances),
+  }
 }

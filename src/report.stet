@@ -1,5 +1,6 @@
 import ./costs { WrongCost }
 import ./move_graph { StrayMove }
+import ./proposals { MissingReversal, UnevenPair }
 
 // All that an audit found. It refers to a state by its position in `states`.
 pub data Report<State> {
@@ -7,4 +8,6 @@ pub data Report<State> {
   states: List<State>,
   wrong_costs: List<WrongCost>,
   stray_moves: List<StrayMove<State>>,
+  missing_reversals: List<MissingReversal>,
+  uneven_pairs: List<UnevenPair>,
 }

@@ -24,6 +24,13 @@ pub fn Search.report(self) -> Report<Int> {
   audit(@states(), state => @costs[state], state => @moves[state])
 }
 
+// The chance that `from` proposes `to`, as a numerator and a denominator.
+pub fn Search.chance(self, from: Int, to: Int) -> (Int, Int) {
+  total = @moves[from].sum(move => move.weight)
+  if total == 0 { return (0, 1) }
+  (@moves[from].filter(move => move.to == to).sum(move => move.weight), total)
+}
+
 // A generated search has few states, kinds and weights, so that its moves often meet.
 type Few = Int where 0 <= it <= 2
 type Place = Int where 0 <= it <= 6
