@@ -3,6 +3,7 @@
 
 pub module
 
+import ./src/bias
 import ./src/costs
 import ./src/fraction
 import ./src/move_graph
@@ -17,6 +18,7 @@ pub type WrongCost = costs.WrongCost
 pub type MissingReversal = proposals.MissingReversal
 pub type UnevenPair = proposals.UnevenPair
 pub type Fraction = fraction.Fraction
+pub type BiasedState = bias.BiasedState
 
 // Builds the graph of all the moves between `states`, and reports what's wrong with it.
 //
@@ -30,11 +32,14 @@ pub fn audit<State: Key + Copy + Owned, E>(
 ) -> Report<State> fails Problem | E {
   (graph, stray_moves) = move_graph.build(states, cost, moves)
   chances = proposals.proposals_of(graph)
+  uneven_pairs = proposals.uneven_pairs(chances)
+  biased_states = bias.biased_states(states.size, uneven_pairs)
   Report {
     states,
     wrong_costs: costs.wrong_costs(graph),
     stray_moves,
     missing_reversals: proposals.missing_reversals(graph, chances),
-    uneven_pairs: proposals.uneven_pairs(chances),
+    uneven_pairs,
+    biased_states,
   }
 }

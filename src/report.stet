@@ -1,3 +1,4 @@
+import ./bias { BiasedState }
 import ./costs { WrongCost }
 import ./move_graph { StrayMove }
 import ./proposals { MissingReversal, UnevenPair }
@@ -10,4 +11,5 @@ pub data Report<State> {
   stray_moves: List<StrayMove<State>>,
   missing_reversals: List<MissingReversal>,
   uneven_pairs: List<UnevenPair>,
+  biased_states: List<BiasedState>,
 }

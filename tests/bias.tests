@@ -1,0 +1,59 @@
+import moveaudit { BiasedState }
+import ./searches { Drawn, Search }
+
+test "the middle of a line is favored over its ends" {
+  var search = Search([0, 0, 0])
+  search.both_ways("step", 0, 1)
+  search.both_ways("step", 1, 2)
+  expect search.report().biased_states == [
+    BiasedState { state: 0, is_favored: false, gain: -0.5 },
+    BiasedState { state: 1, is_favored: true, gain: 1.0 },
+    BiasedState { state: 2, is_favored: false, gain: -0.5 },
+  ]
+}
+
+test "a one-way ring is uneven, but favors no state" {
+  var search = Search([0, 0, 0])
+  for state in 0..3 { search.one_way("turn", state, (state + 1) % 3) }
+  report = search.report()
+  expect report.uneven_pairs.size == 3 and report.biased_states.is_empty()
+}
+
+test "a bias is found when its denominator is too large for any fixed size" {
+  // Each state sends one unit of its weight to the next, and their totals differ by one.
+  var search = Search([0, 0, 0])
+  for state in 0..3 {
+    search.one_way("turn", state, (state + 1) % 3)
+    search.one_way("stay", state, state, weight: Int.max_value() - 1 - state)
+  }
+
+  expect search.report().biased_states.map(biased => biased.is_favored) == [true, false, false]
+}
+
+test "biased states match one step of an even spread of walkers" (drawn: Drawn) {
+  search = drawn.search()
+  states = search.states()
+
+  // With this many walkers on each state, every move takes a whole number of them.
+  var crowd = 1
+  for state in states {
+    (_, total) = search.chance(state, state)
+    crowd = crowd / crowd.gcd(total) * total
+  }
+
+  var walkers = states.map(_ => crowd)
+  for from in states {
+    for to in states {
+      (weight, total) = search.chance(from, to)
+      walkers[from] -= crowd / total * weight
+      walkers[to] += crowd / total * weight
+    }
+  }
+
+  expect search.report().biased_states
+    == states.filter(state => walkers[state] != crowd).map(state => BiasedState {
+      state,
+      is_favored: walkers[state] > crowd,
+      gain: F64(walkers[state] - crowd) / F64(crowd),
+    })
+}
