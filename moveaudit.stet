@@ -6,6 +6,7 @@ pub module
 import ./src/bias
 import ./src/costs
 import ./src/fraction
+import ./src/landscape
 import ./src/move_graph
 import ./src/proposals
 import ./src/report
@@ -19,6 +20,7 @@ pub type MissingReversal = proposals.MissingReversal
 pub type UnevenPair = proposals.UnevenPair
 pub type Fraction = fraction.Fraction
 pub type BiasedState = bias.BiasedState
+pub type Group = landscape.Group
 
 // Builds the graph of all the moves between `states`, and reports what's wrong with it.
 //
@@ -41,5 +43,8 @@ pub fn audit<State: Key + Copy + Owned, E>(
     missing_reversals: proposals.missing_reversals(graph, chances),
     uneven_pairs,
     biased_states,
+    islands: landscape.islands(graph),
+    unreachable: landscape.unreachable(graph),
+    dead_ends: landscape.dead_ends(graph),
   }
 }

@@ -1,5 +1,6 @@
 import ./bias { BiasedState }
 import ./costs { WrongCost }
+import ./landscape { Group }
 import ./move_graph { StrayMove }
 import ./proposals { MissingReversal, UnevenPair }
 
@@ -12,4 +13,10 @@ pub data Report<State> {
   missing_reversals: List<MissingReversal>,
   uneven_pairs: List<UnevenPair>,
   biased_states: List<BiasedState>,
+  // The groups that have no move between them in either direction. Good moves leave just one.
+  islands: List<Group>,
+  // The groups that a search can leave, but is only ever in if it starts there.
+  unreachable: List<Group>,
+  // The groups that a search can enter, but never leave.
+  dead_ends: List<Group>,
 }

@@ -31,6 +31,28 @@ pub fn Search.chance(self, from: Int, to: Int) -> (Int, Int) {
   (@moves[from].filter(move => move.to == to).sum(move => move.weight), total)
 }
 
+// Whether each state can reach each other by the moves that pass `keep`, as `[from][to]`. This is
+// Warshall's algorithm, which has nothing in common with the package's searches.
+pub fn Search.reach(self, keep: fn(Int, Move<Int>) -> Bool) -> List<List<Bool>> {
+  count = @costs.size
+  var reaches = List.filled_by(count, from => List.filled_by(count, to => from == to))
+  for from, moves in @moves {
+    for move in moves {
+      if move.weight > 0 and move.to < count and keep(from, move) { reaches[from][move.to] = true }
+    }
+  }
+
+  for via in 0..count {
+    for from in 0..count {
+      for to in 0..count {
+        if reaches[from][via] and reaches[via][to] { reaches[from][to] = true }
+      }
+    }
+  }
+
+  reaches
+}
+
 // A generated search has few states, kinds and weights, so that its moves often meet.
 type Few = Int where 0 <= it <= 2
 type Place = Int where 0 <= it <= 6
