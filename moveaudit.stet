@@ -38,6 +38,7 @@ pub fn audit<State: Key + Copy + Owned, E>(
   biased_states = bias.biased_states(states.size, uneven_pairs)
   Report {
     states,
+    best_cost: landscape.best_cost(graph),
     wrong_costs: costs.wrong_costs(graph),
     stray_moves,
     missing_reversals: proposals.missing_reversals(graph, chances),
@@ -46,5 +47,6 @@ pub fn audit<State: Key + Copy + Owned, E>(
     islands: landscape.islands(graph),
     unreachable: landscape.unreachable(graph),
     dead_ends: landscape.dead_ends(graph),
+    traps: landscape.traps(graph),
   }
 }

@@ -22,6 +22,19 @@ pub fn dead_ends(moves: MoveGraph) -> List<Group> {
   groups_where(moves, all_steps(moves), doors => doors.has_entry and not doors.has_exit)
 }
 
+// The groups of equal cost that a search can't leave without going uphill, apart from those that
+// have the best cost of all. A plateau that leads down somewhere isn't a trap.
+pub fn traps(moves: MoveGraph) -> List<Group> {
+  best = best_cost(moves)
+  never_uphill = steps_where(moves, (before, after) => after <= before)
+  groups_where(moves, never_uphill, doors => not doors.has_exit)
+    .filter(group => group.best_cost > best)
+}
+
+pub fn best_cost(moves: MoveGraph) -> Int {
+  moves.nodes.map(node => node.cost).min() else panic("an audit has at least one state")
+}
+
 fn all_steps(moves: MoveGraph) -> Graph { steps_where(moves, (_, _) => true) }
 
 // The graph of the moves that pass `keep`, which is given the costs before and after.
@@ -68,6 +81,6 @@ fn groups_of(moves: MoveGraph, members: [List<Int>]) -> List<Group> {
 
 fn group_of(moves: MoveGraph, members: [Int]) -> Group {
   states = members.sorted().map(state => Size(state))
-  best_cost = states.map(state => moves.nodes[state].cost).min() else panic("no group is empty")
-  Group { states, best_cost }
+  lowest = states.map(state => moves.nodes[state].cost).min() else panic("no group is empty")
+  Group { states, best_cost: lowest }
 }

@@ -8,6 +8,8 @@ import ./proposals { MissingReversal, UnevenPair }
 pub data Report<State> {
   // The states, in the order that they were given.
   states: List<State>,
+  // The lowest cost of any state.
+  best_cost: Int,
   wrong_costs: List<WrongCost>,
   stray_moves: List<StrayMove<State>>,
   missing_reversals: List<MissingReversal>,
@@ -19,4 +21,6 @@ pub data Report<State> {
   unreachable: List<Group>,
   // The groups that a search can enter, but never leave.
   dead_ends: List<Group>,
+  // The groups of equal cost, worse than the best, that can't be left without going uphill.
+  traps: List<Group>,
 }

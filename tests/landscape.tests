@@ -72,3 +72,45 @@ test "unreachable groups and dead ends match a table of what reaches what" (draw
   report = search.report()
   expect members(report.unreachable) == unreachable and members(report.dead_ends) == dead_ends
 }
+
+fn line_of(costs: [Int]) -> Search {
+  var search = Search(costs)
+  for state in 1..costs.size { search.both_ways("step", state - 1, state) }
+  search
+}
+
+test "a dip is a trap, and so is a flat valley" {
+  expect line_of([2, 5, 3, 3, 4, 0]).report().traps
+    == [Group { states: [0], best_cost: 2 }, Group { states: [2, 3], best_cost: 3 }]
+}
+
+test "a plateau that leads down isn't a trap" {
+  expect line_of([3, 3, 3, 1]).report().traps.is_empty()
+}
+
+test "states that tie for the best cost aren't traps" {
+  report = line_of([-1, 4, -1]).report()
+  expect report.best_cost == -1 and report.traps.is_empty()
+}
+
+test "a state that has no moves is a trap if there's a better one" {
+  expect members(Search([1, 0]).report().traps) == [[0]]
+}
+
+test "traps match a table of what's reachable without going uphill" (drawn: Drawn) {
+  search = drawn.search()
+  states = search.states()
+  slides = search.reach((from, move) => search.costs[move.to] <= search.costs[from])
+  expected = circles(slides).filter(circle => {
+    is_stuck = states.all(state => circle.has(state) or not slides[circle[0]][state])
+    is_stuck and search.costs.any(cost => cost < search.costs[circle[0]])
+  })
+
+  report = search.report()
+  expect members(report.traps) == expected
+
+  // Wherever a search starts, it can slide to a best state or into a trap that was reported.
+  ends = states.filter(state => search.costs[state] == report.best_cost)
+    + members(report.traps).flat_map(trap => trap)
+  expect states.all(start => ends.any(end => slides[start][end]))
+}
