@@ -9,6 +9,7 @@ import ./src/fraction
 import ./src/landscape
 import ./src/move_graph
 import ./src/proposals
+import ./src/removal
 import ./src/report
 
 pub type Move<State> = move_graph.Move<State>
@@ -36,6 +37,7 @@ pub fn audit<State: Key + Copy + Owned, E>(
   chances = proposals.proposals_of(graph)
   uneven_pairs = proposals.uneven_pairs(chances)
   biased_states = bias.biased_states(states.size, uneven_pairs)
+  unnecessary = removal.unnecessary_kinds(graph)
   Report {
     states,
     best_cost: landscape.best_cost(graph),
@@ -48,5 +50,7 @@ pub fn audit<State: Key + Copy + Owned, E>(
     unreachable: landscape.unreachable(graph),
     dead_ends: landscape.dead_ends(graph),
     traps: landscape.traps(graph),
+    unnecessary_kinds: graph.names_of(unnecessary),
+    removable_together: graph.names_of(removal.removable_together(graph, unnecessary)),
   }
 }

@@ -35,6 +35,8 @@ pub data Node { cost: Int, edges: List<Edge>, total_weight: Int }
 // An edge's kind is a position in `kinds`, which are in the order that they were first seen.
 pub data MoveGraph { nodes: List<Node>, kinds: List<Text> }
 
+pub fn MoveGraph.names_of(self, kinds: [Size]) -> List<Text> { kinds.map(kind => @kinds[kind]) }
+
 // A move that leads to something that isn't one of the valid states. It's item `index` of the moves
 // from state `from`.
 pub data StrayMove<State> { kind: Text, from: Size, index: Size, to: State }

@@ -23,4 +23,9 @@ pub data Report<State> {
   dead_ends: List<Group>,
   // The groups of equal cost, worse than the best, that can't be left without going uphill.
   traps: List<Group>,
+  // Without any ONE of these kinds, every state still reaches all that it did. Two of them may
+  // stand in for each other, so to remove several, use `removable_together`.
+  unnecessary_kinds: List<Text>,
+  // The same holds without ALL of these kinds, and wouldn't if one more were removed.
+  removable_together: List<Text>,
 }

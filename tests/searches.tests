@@ -24,6 +24,11 @@ pub fn Search.report(self) -> Report<Int> {
   audit(@states(), state => @costs[state], state => @moves[state])
 }
 
+// The kinds, in the order that they first appear.
+pub fn Search.kinds(self) -> List<Text> {
+  Set.of(@moves.flat_map(moves => moves.map(move => move.kind))).keys()
+}
+
 // The chance that `from` proposes `to`, as a numerator and a denominator.
 pub fn Search.chance(self, from: Int, to: Int) -> (Int, Int) {
   total = @moves[from].sum(move => move.weight)
