@@ -6,6 +6,7 @@ pub module
 import ./src/bias
 import ./src/costs
 import ./src/fraction
+import ./src/kinds
 import ./src/landscape
 import ./src/move_graph
 import ./src/proposals
@@ -15,6 +16,7 @@ import ./src/report
 pub type Move<State> = move_graph.Move<State>
 pub type Problem = move_graph.Problem
 pub type Report<State> = report.Report<State>
+pub type KindSummary = kinds.KindSummary
 pub type StrayMove<State> = move_graph.StrayMove<State>
 pub type WrongCost = costs.WrongCost
 pub type MissingReversal = proposals.MissingReversal
@@ -35,15 +37,18 @@ pub fn audit<State: Key + Copy + Owned, E>(
 ) -> Report<State> fails Problem | E {
   (graph, stray_moves) = move_graph.build(states, cost, moves)
   chances = proposals.proposals_of(graph)
+  wrong_costs = costs.wrong_costs(graph)
+  missing_reversals = proposals.missing_reversals(graph, chances)
   uneven_pairs = proposals.uneven_pairs(chances)
   biased_states = bias.biased_states(states.size, uneven_pairs)
   unnecessary = removal.unnecessary_kinds(graph)
   Report {
     states,
     best_cost: landscape.best_cost(graph),
-    wrong_costs: costs.wrong_costs(graph),
+    kinds: kinds.summaries(graph, chances, wrong_costs, stray_moves, missing_reversals),
+    wrong_costs,
     stray_moves,
-    missing_reversals: proposals.missing_reversals(graph, chances),
+    missing_reversals,
     uneven_pairs,
     biased_states,
     islands: landscape.islands(graph),

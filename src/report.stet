@@ -1,5 +1,6 @@
 import ./bias { BiasedState }
 import ./costs { WrongCost }
+import ./kinds { KindSummary }
 import ./landscape { Group }
 import ./move_graph { StrayMove }
 import ./proposals { MissingReversal, UnevenPair }
@@ -10,6 +11,8 @@ pub data Report<State> {
   states: List<State>,
   // The lowest cost of any state.
   best_cost: Int,
+  // Every kind of move, in the order that they first appeared.
+  kinds: List<KindSummary>,
   wrong_costs: List<WrongCost>,
   stray_moves: List<StrayMove<State>>,
   missing_reversals: List<MissingReversal>,
@@ -28,4 +31,22 @@ pub data Report<State> {
   unnecessary_kinds: List<Text>,
   // The same holds without ALL of these kinds, and wouldn't if one more were removed.
   removable_together: List<Text>,
+}
+
+// The kinds that have a wrong cost, a stray move, a missing reversal or a part in an uneven pair.
+pub fn Report.faulty_kinds(self) -> List<Text> {
+  @kinds.filter(kind => kind.is_faulty()).map(kind => kind.name)
+}
+
+// Whether every state can reach every other. The moves may still have faults.
+pub fn Report.is_connected(self) -> Bool { @islands.size == 1 and @dead_ends.is_empty() }
+
+// Whether no move has a fault, and every state can reach every other. Traps and unnecessary kinds
+// don't count against it, since correct moves often have them.
+pub fn Report.is_clean(self) -> Bool {
+  @wrong_costs.is_empty()
+    and @stray_moves.is_empty()
+    and @missing_reversals.is_empty()
+    and @uneven_pairs.is_empty()
+    and @is_connected()
 }
