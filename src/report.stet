@@ -1,3 +1,5 @@
+part wording
+
 import ./bias { BiasedState }
 import ./costs { WrongCost }
 import ./kinds { KindSummary }
