@@ -19,10 +19,11 @@ pub fn unnecessary_kinds(graph: MoveGraph) -> List<Size> {
 pub fn removable_together(graph: MoveGraph, candidates: [Size]) -> List<Size> {
   var removed = List<Size>()
   for kind in reverse candidates {
-    if can_remove(graph, [kind] + removed) { removed.insert(0, kind) }
+    removed.push(kind)
+    if not can_remove(graph, removed) { _ = removed.pop() }
   }
 
-  removed
+  removed.reversed()
 }
 
 // No route is lost exactly if each move that's removed has a detour by the moves that are left.
