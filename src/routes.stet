@@ -1,7 +1,8 @@
 // Answers many questions of the form "can this state reach that one?" at once.
 //
-// A search for each would take quadratic time. So states that can all reach each other are first
-// merged into one hub, which answers most questions, and the rest are answered 64 hubs at a time.
+// A search for each would be too slow. So states that can all reach each other are first merged
+// into one hub, which answers most questions in linear time. The rest take a pass over the graph
+// for every 64 states.
 
 import graph { Graph }
 

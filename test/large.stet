@@ -1,0 +1,64 @@
+// Audits large searches of several awkward shapes, and prints their times. An argument of 10 makes
+// each about ten times as large.
+
+import moveaudit { Move, Report, audit }
+
+import ../demo/tours
+
+data WrongReport { shape: Text }
+
+fn main() {
+  is_larger = Env.args() is [size] and size.to_int() == 10
+  scale = if is_larger { 10 } else { 1 }
+  timed("tours", () => round_trips(if is_larger { 10 } else { 9 }))
+  timed("one-way line", () => one_way_line(100_000 * scale))
+  timed("star", () => star(10_000 * scale))
+  timed("all pairs", () => all_pairs(if is_larger { 2000 } else { 600 }))
+}
+
+fn timed(shape: Str, is_right: fn() -> Bool fails moveaudit.Problem) {
+  start = Clock.monotonic()
+  if not is_right() { fail WrongReport { shape } }
+  Console.print("{shape}: {(Clock.monotonic() - start).ms()} ms")
+}
+
+fn round_trips(towns: Size) -> Bool {
+  states = tours.all_tours(towns)
+  report = audit(states, tours.length, tours.first_draft)
+  report.wrong_costs.size == states.size * (towns - 2)
+    and report.missing_reversals.size == states.size
+    and report.is_connected()
+}
+
+// No two states reach each other, so none can be merged, and every leap needs a long detour.
+fn one_way_line(count: Size) -> Bool {
+  report = audit_numbers(count, from => {
+    [move("step", from + 1), move("leap", from + count / 2)].filter(each => each.to < count)
+  })
+
+  report.unnecessary_kinds == ["leap"] and report.dead_ends.size == 1
+}
+
+// One state has a move to every other, and its bias is a sum with that many denominators.
+fn star(count: Size) -> Bool {
+  report = audit_numbers(count, from => {
+    if from == 0 { return List.filled_by(count, to => move("out", to)) }
+    [move("in", 0), move("stay", from, weight: 2 * count + from)]
+  })
+
+  report.uneven_pairs.size == count - 1 and report.biased_states.size == count
+}
+
+fn all_pairs(count: Size) -> Bool {
+  report =
+    audit_numbers(count, from => List.filled_by(count, to => move("jump", to, from + to + 1)))
+  report.uneven_pairs.size == count * (count - 1) / 2 and report.is_connected()
+}
+
+fn audit_numbers(count: Size, moves: fn(Int) -> List<Move<Int>>) -> Report<Int> {
+  audit(List.filled_by(count, state => state), _ => 0, moves)
+}
+
+fn move(kind: Str, to: Int, weight: Int = 1) -> Move<Int> {
+  Move { kind, to, cost_change: 0, weight }
+}
