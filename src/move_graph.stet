@@ -37,6 +37,14 @@ pub data MoveGraph { nodes: List<Node>, kinds: List<Text> }
 
 pub fn MoveGraph.names_of(self, kinds: [Size]) -> List<Text> { kinds.map(kind => @kinds[kind]) }
 
+pub spec fn MoveGraph.edge(self, from: Int, index: Int) -> Edge? {
+  if 0 <= from < @nodes.size and 0 <= index < @nodes[from].edges.size {
+    @nodes[from].edges[index]
+  } else {
+    none
+  }
+}
+
 // A move that leads to something that isn't one of the valid states. It's item `index` of the moves
 // from state `from`.
 pub data StrayMove<State> { kind: Text, from: Size, index: Size, to: State }
@@ -46,25 +54,64 @@ pub fn build<State: Key + Copy + Owned, E>(
   cost: fn(State) -> Int fails E,
   moves: fn(State) -> List<Move<State>> fails E,
 ) -> (MoveGraph, List<StrayMove<State>>) fails Problem | E {
+  // The graph holds just what the author's functions say.
+  claim if succeeds {
+    result.0.nodes.size == states.size and not has_repeat(result.0.kinds)
+  }
+
+  claim if succeeds {
+    every at, node in result.0.nodes {
+      node.cost == cost(states[at]) and mirrors(node, moves(states[at]), states, result.0.kinds)
+    }
+  }
+
   positions = positions_of(states)
-  var nodes = List<Node>(), kinds = Map<Text, Size>(), strays = List<StrayMove<State>>()
+  var nodes = List<Node>(), kinds = Set<Text>(), strays = List<StrayMove<State>>()
   for from, state in states {
-    offered = moves(state)
-    total_weight = total_weight_of(offered, from)
-    edges = edges_of(offered, positions, edit kinds)
-    for index, move in offered {
-      if move.weight > 0 and edges[index].to is none {
-        strays.push(StrayMove { kind: move.kind, from, index, to: move.to })
-      }
+    invariant nodes.size == from
+    invariant every at, node in nodes {
+      node.cost == cost(states[at]) and mirrors(node, moves(states[at]), states, kinds.keys())
     }
 
-    nodes.push(Node { cost: cost(state), edges, total_weight })
+    offered = moves(state)
+    total_weight = total_weight_of(offered, from)
+    spec earlier_kinds = kinds.keys()
+    edges = edges_of(offered, positions, edit kinds)
+    add_strays(edit strays, from, offered, edges)
+    node = Node { cost: cost(state), edges, total_weight }
+    prove mirrors(node, offered, states, kinds.keys()) by {
+      unfold mirrors(node, offered, states, kinds.keys())
+    }
+
+    prove every at, earlier in nodes {
+      mirrors(earlier, moves(states[at]), states, kinds.keys())
+    } by {
+      still_mirrors(earlier, moves(states[at]), states, earlier_kinds, kinds.keys())
+    }
+
+    nodes.push(node)
   }
 
   (MoveGraph { nodes, kinds: kinds.keys() }, strays)
 }
 
+fn add_strays<State: Copy + Owned>(
+  edit strays: List<StrayMove<State>>,
+  from: Size,
+  moves: [Move<State>],
+  edges: [Edge],
+) {
+  for index, move in moves {
+    if move.weight > 0 and edges[index].to is none {
+      strays.push(StrayMove { kind: move.kind, from, index, to: move.to })
+    }
+  }
+}
+
 fn positions_of<State: Key + Copy + Owned>(states: [State]) -> Map<State, Size> {
+  claim fails == (states.is_empty() or has_repeat(states))
+  claim if succeeds { are_positions(result, states) }
+
   // An empty list would pass every check, and hide the bug in whatever made it.
   if states.is_empty() { fail Problem.no_states }
 
@@ -79,6 +126,10 @@ fn positions_of<State: Key + Copy + Owned>(states: [State]) -> Map<State, Size> 
 }
 
 fn total_weight_of<State>(moves: [Move<State>], from: Size) -> Int {
+  claim fails
+    == (moves.any(move => move.weight < 0) or moves.sum(move => move.weight) > Int.max_value())
+  claim if succeeds { result == moves.sum(move => move.weight) }
+
   var total = 0
   for move in moves {
     if move.weight < 0 { fail Problem.negative_weight(from) }
@@ -91,15 +142,91 @@ fn total_weight_of<State>(moves: [Move<State>], from: Size) -> Int {
 fn edges_of<State: Key>(
   moves: [Move<State>],
   positions: Map<State, Size>,
-  edit kinds: Map<Text, Size>,
+  edit kinds: Set<Text>,
 ) -> List<Edge> {
+  claim (old kinds).keys().is_prefix_of(kinds.keys()) and result.size == moves.size
+  claim every index, edge in result { is_looked_up(edge, moves[index], positions, kinds.keys()) }
+
   var edges = List<Edge>()
   edges.reserve(moves.size)
-  for move in moves {
-    kind = kinds.get_or_insert(move.kind, kinds.size)
+  for at, move in moves {
+    invariant (old kinds).keys().is_prefix_of(kinds.keys()) and edges.size == at
+    invariant every index, edge in edges {
+      is_looked_up(edge, moves[index], positions, kinds.keys())
+    }
+
+    kinds.add(move.kind)
+    kind = kinds.position(move.kind) else panic("it was just added")
     to: Size? = if move.weight > 0 { positions.get(move.to) } else { none }
     edges.push(Edge { kind, to, cost_change: move.cost_change, weight: move.weight })
   }
 
   edges
+}
+
+// Whether a node has an edge for each of these moves, which says the same as the move.
+spec fn mirrors<State: Equal>(
+  node: Node,
+  moves: [Move<State>],
+  states: [State],
+  kinds: [Text],
+) -> Bool {
+  opaque
+
+  node.edges.size == moves.size
+    and node.total_weight == moves.sum(move => move.weight)
+    and every index, edge in node.edges { stands_for(edge, moves[index], states, kinds) }
+}
+
+spec fn stands_for<State: Equal>(
+  edge: Edge,
+  move: Move<State>,
+  states: [State],
+  kinds: [Text],
+) -> Bool {
+  edge.cost_change == move.cost_change
+    and edge.weight == move.weight
+    and edge.weight >= 0
+    and edge.kind < kinds.size
+    and kinds[edge.kind] == move.kind
+    and if edge.to is some(to) {
+      move.weight > 0 and to < states.size and states[to] == move.to
+    } else {
+      move.weight == 0 or not states.has(move.to)
+    }
+}
+
+spec fn has_repeat<State: Equal>(states: [State]) -> Bool {
+  any later in 0..states.size {
+    any earlier in 0..later { states[earlier] == states[later] }
+  }
+}
+
+spec fn are_positions<State: Key>(positions: Map<State, Size>, states: [State]) -> Bool {
+  (every state, at in positions { at < states.size and states[at] == state })
+    and every state in states { positions.has(state) }
+}
+
+proof fn still_mirrors<State: Equal>(
+  node: Node,
+  moves: [Move<State>],
+  states: [State],
+  kinds: [Text],
+  more_kinds: [Text],
+) {
+  require mirrors(node, moves, states, kinds), kinds.is_prefix_of(more_kinds)
+  claim mirrors(node, moves, states, more_kinds)
+}
+
+spec fn is_looked_up<State: Key>(
+  edge: Edge,
+  move: Move<State>,
+  positions: Map<State, Size>,
+  kinds: [Text],
+) -> Bool {
+  edge.cost_change == move.cost_change
+    and edge.weight == move.weight
+    and edge.kind < kinds.size
+    and kinds[edge.kind] == move.kind
+    and if move.weight > 0 { edge.to == positions.get(move.to) } else { edge.to is none }
 }
