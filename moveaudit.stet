@@ -39,7 +39,7 @@ pub fn audit<State: Key + Copy + Owned, E>(
   chances = proposals.proposals_of(graph)
   wrong_costs = costs.wrong_costs(graph)
   missing_reversals = proposals.missing_reversals(graph, chances)
-  uneven_pairs = proposals.uneven_pairs(chances)
+  uneven_pairs = proposals.uneven_pairs(graph, chances)
   biased_states = bias.biased_states(states.size, uneven_pairs)
   unnecessary = removal.unnecessary_kinds(graph)
   Report {

@@ -12,7 +12,12 @@ pub Fraction is Shown {
 
 pub fn Fraction.new(numerator: Int, denominator: Int) -> Fraction {
   require numerator >= 0, denominator > 0
+  claim result.equals(numerator, denominator)
 
   common = numerator.gcd(denominator)
   Fraction { numerator: numerator / common, denominator: denominator / common }
+}
+
+pub spec fn Fraction.equals(self, numerator: Int, denominator: Int) -> Bool {
+  @numerator * denominator == numerator * @denominator
 }

@@ -26,8 +26,10 @@ pub Problem is Shown {
   }
 }
 
+pub type Weight = Int where it >= 0
+
 // A move that has a weight of 0 is never proposed, so it has no `to`. Nor has a stray move.
-pub data Edge { kind: Size, to: Size?, cost_change: Int, weight: Int }
+pub data Edge { kind: Size, to: Size?, cost_change: Int, weight: Weight }
 
 // A state, with an edge for each of its moves, in the author's order.
 pub data Node { cost: Int, edges: List<Edge>, total_weight: Int }
@@ -186,7 +188,6 @@ spec fn stands_for<State: Equal>(
 ) -> Bool {
   edge.cost_change == move.cost_change
     and edge.weight == move.weight
-    and edge.weight >= 0
     and edge.kind < kinds.size
     and kinds[edge.kind] == move.kind
     and if edge.to is some(to) {
