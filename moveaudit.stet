@@ -55,7 +55,7 @@ pub fn audit<State: Key + Copy + Owned, E>(
     unreachable: landscape.unreachable(graph),
     dead_ends: landscape.dead_ends(graph),
     traps: landscape.traps(graph),
-    unnecessary_kinds: graph.names_of(unnecessary),
-    removable_together: graph.names_of(removal.removable_together(graph, unnecessary)),
+    unnecessary_kinds: unnecessary,
+    removable_together: removal.removable_together(graph, unnecessary),
   }
 }

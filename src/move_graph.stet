@@ -37,8 +37,6 @@ pub data Node { cost: Int, edges: List<Edge>, total_weight: Int }
 // An edge's kind is a position in `kinds`, which are in the order that they were first seen.
 pub data MoveGraph { nodes: List<Node>, kinds: List<Text> }
 
-pub fn MoveGraph.names_of(self, kinds: [Size]) -> List<Text> { kinds.map(kind => @kinds[kind]) }
-
 pub spec fn MoveGraph.edge(self, from: Int, index: Int) -> Edge? {
   if 0 <= from < @nodes.size and 0 <= index < @nodes[from].edges.size {
     @nodes[from].edges[index]
