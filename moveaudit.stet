@@ -35,6 +35,11 @@ pub fn audit<State: Key + Copy + Owned, E>(
   cost: fn(State) -> Int fails E,
   moves: fn(State) -> List<Move<State>> fails E,
 ) -> Report<State> fails Problem | E {
+  // `build` claims that its graph holds just what the author's functions say.
+  claim if succeeds and move_graph.build(states, cost, moves) returns (graph, _) {
+    is_true_of(graph, result)
+  }
+
   (graph, stray_moves) = move_graph.build(states, cost, moves)
   chances = proposals.proposals_of(graph)
   wrong_costs = costs.wrong_costs(graph)
@@ -58,4 +63,13 @@ pub fn audit<State: Key + Copy + Owned, E>(
     unnecessary_kinds: unnecessary,
     removable_together: removal.removable_together(graph, unnecessary),
   }
+}
+
+// What's proved of a report. The rest of it is tested.
+spec fn is_true_of<State>(graph: move_graph.MoveGraph, found: Report<State>) -> Bool {
+  costs.lists_wrong_costs(graph, found.wrong_costs)
+    and proposals.lists_missing_reversals(graph, found.missing_reversals)
+    and proposals.lists_uneven_pairs(graph, found.uneven_pairs)
+    and (every kind in found.unnecessary_kinds { removal.loses_no_route(graph, [kind]) })
+    and removal.loses_no_route(graph, found.removable_together)
 }
