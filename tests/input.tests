@@ -1,4 +1,4 @@
-import moveaudit { Move, StrayMove, audit }
+import moveaudit { Move, Problem, StrayMove, audit }
 
 fn free(_state: Text) -> Int { 0 }
 
@@ -26,6 +26,13 @@ test "a negative weight is refused" {
 test "a state's weights may add up to the largest Int, and no more" {
   expect audit(both, free, _ => to_a([Int.max_value() - 1, 1])) succeeds
   expect audit(both, free, _ => to_a([Int.max_value(), 1])) fails :too_much_weight(0)
+}
+
+test "a refusal says which state is at fault" {
+  expect "{Problem.no_states}" == "there are no states to audit"
+  for problem in [Problem.repeated_state(7), :negative_weight(7), :too_much_weight(7)] {
+    expect "{problem}".contains("state 7 ")
+  }
 }
 
 test "a move to an invalid state is reported, unless it's never proposed" {
