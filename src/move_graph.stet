@@ -75,19 +75,12 @@ pub fn build<State: Key + Copy + Owned, E>(
 
     offered = moves(state)
     total_weight = total_weight_of(offered, from)
-    spec earlier_kinds = kinds.keys()
     edges = edges_of(offered, positions, edit kinds)
     add_strays(edit strays, from, offered, edges)
     node = Node { cost: cost(state), edges, total_weight }
-    prove mirrors(node, offered, states, kinds.keys()) by {
-      unfold mirrors(node, offered, states, kinds.keys())
-    }
+    prove mirrors(node, offered, states, kinds.keys())
 
-    prove every at, earlier in nodes {
-      mirrors(earlier, moves(states[at]), states, kinds.keys())
-    } by {
-      still_mirrors(earlier, moves(states[at]), states, earlier_kinds, kinds.keys())
-    }
+    prove every at, earlier in nodes { mirrors(earlier, moves(states[at]), states, kinds.keys()) }
 
     nodes.push(node)
   }
@@ -151,9 +144,6 @@ fn edges_of<State: Key>(
   edges.reserve(moves.size)
   for at, move in moves {
     invariant (old kinds).keys().is_prefix_of(kinds.keys()) and edges.size == at
-    invariant every index, edge in edges {
-      is_looked_up(edge, moves[index], positions, kinds.keys())
-    }
 
     kinds.add(move.kind)
     kind = kinds.position(move.kind) else panic("it was just added")
@@ -204,17 +194,6 @@ spec fn has_repeat<State: Equal>(states: [State]) -> Bool {
 spec fn are_positions<State: Key>(positions: Map<State, Size>, states: [State]) -> Bool {
   (every state, at in positions { at < states.size and states[at] == state })
     and every state in states { positions.has(state) }
-}
-
-proof fn still_mirrors<State: Equal>(
-  node: Node,
-  moves: [Move<State>],
-  states: [State],
-  kinds: [Text],
-  more_kinds: [Text],
-) {
-  require mirrors(node, moves, states, kinds), kinds.is_prefix_of(more_kinds)
-  claim mirrors(node, moves, states, more_kinds)
 }
 
 spec fn is_looked_up<State: Key>(

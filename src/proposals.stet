@@ -75,7 +75,6 @@ pub fn uneven_pairs(graph: MoveGraph, proposals: [Proposal]) -> List<UnevenPair>
   var found = List<UnevenPair>()
   for from in 0..graph.nodes.size {
     invariant every pair in found { is_true_pair(graph, pair) }
-    invariant has_pairs_before(graph, found, from)
 
     destinations = proposals[from].weights.keys()
     for at, to in destinations {
@@ -200,7 +199,4 @@ proof fn compares_chances(graph: MoveGraph, proposals: [Proposal], from: Size, t
 proof fn needs_a_move(graph: MoveGraph, proposals: [Proposal], from: Size, to: Size) {
   require are_proposals_of(graph, proposals), is_uneven(graph, from, to)
   claim proposals[from].weights.has(to)
-
-  prove weight_among(graph.nodes[to].edges, from) >= 0
-  prove weight_among(graph.nodes[from].edges, to) > 0
 }

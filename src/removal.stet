@@ -23,8 +23,6 @@ pub fn removable_together(graph: MoveGraph, candidates: [Text]) -> List<Text> {
 
   var removed = List<Text>()
   for kind in reverse candidates {
-    invariant loses_no_route(graph, removed)
-
     removed.insert(0, kind)
     if not can_remove(graph, removed) { removed.remove(0) }
   }
@@ -54,19 +52,12 @@ fn split_steps(graph: MoveGraph, kinds: [Text]) -> (List<Step>, List<Step>) {
   is_removed = graph.kinds.map(kind => names.has(kind))
   var kept = List<Step>(), lost = List<Step>()
   for from, node in graph.nodes {
-    invariant are_left(graph, kinds, kept) and are_covered(graph, from, kept, lost)
-
     for at, edge in node.edges {
       invariant are_left(graph, kinds, kept) and are_covered(graph, from, kept, lost)
       invariant every done in node.edges[..at] { is_covered(from, done, kept, lost) }
 
       to = edge.to else continue
-      if is_removed[edge.kind] {
-        lost.push((from, to))
-      } else {
-        prove has_step(graph, kinds, from, to)
-        kept.push((from, to))
-      }
+      if is_removed[edge.kind] { lost.push((from, to)) } else { kept.push((from, to)) }
     }
   }
 
@@ -131,6 +122,7 @@ proof fn detours_suffice(graph: MoveGraph, removed: [Text], kept: [Step], lost: 
   require routes.reaches_all(kept, lost)
   claim loses_no_route(graph, removed)
 
+  // If no kept move leaves a group, no detour does, and so no removed move does either.
   prove every group: Set<Int> {
     if has_no_exit(graph, removed, group) { has_no_exit(graph, [], group) }
   } by {

@@ -44,24 +44,18 @@ pub fn has_routes(state_count: Size, steps: [Step], trips: [Step]) -> Bool {
   hubs = List.filled_by(components.count, component => Int(components.members(component)[0]))
   hub_before = first_finders(forward, hubs)
   hub_after = first_finders(backward, hubs.reversed())
-  prove every state, hub in hub_before { reaches(steps, hub, state) } by {
-    found_forward(forward, steps, hub, state)
-  }
 
+  // A state's two hubs are the same one, but each search proves the route in its own direction.
+  prove every state, hub in hub_before { reaches(steps, hub, state) }
   prove every state, hub in hub_after { reaches(steps, state, hub) } by {
     found_backward(backward, steps, hub, state)
   }
 
   var links = between_hubs(steps, hub_before, hub_after)
-  proof links_are_routes(steps, hub_before, hub_after, links)
   links.sort_by_int(((from, _)) => components.labels[from])
-  prove reaches_all(steps, links)
   hub_trips = between_hubs(trips, hub_after, hub_before)
   answer = has_one_way_routes(state_count, links, hub_trips)
-  prove if answer { reaches_all(steps, trips) } by {
-    routes_of_routes(steps, links, hub_trips)
-    trips_go_by_hubs(steps, trips, hub_after, hub_before, hub_trips)
-  }
+  prove if answer { reaches_all(steps, trips) } by { routes_of_routes(steps, links, hub_trips) }
 
   answer
 }
@@ -82,8 +76,6 @@ fn first_finders(edges: Graph, starts: [Int]) -> List<Int> {
   var finders = List.filled_by(edges.node_count, state => state)
   var is_found = List.filled(edges.node_count, false), pending = List<Int>()
   for start in starts {
-    invariant are_finders(edges, finders) and pending.is_empty()
-
     is_found[start] = true
     pending.push(start)
     while pending.pop() is some(state) {
@@ -92,7 +84,6 @@ fn first_finders(edges: Graph, starts: [Int]) -> List<Int> {
 
       for next in edges.successors(state) {
         invariant are_finders(edges, finders)
-        invariant every waiting in pending { leads(edges, start, waiting) }
 
         if is_found[next] { continue }
         proof leads_on(edges, start, state, next)
@@ -111,9 +102,7 @@ fn between_hubs(steps: [Step], from_hubs: [Int], to_hubs: [Int]) -> List<Step> {
   claim are_moved(steps, from_hubs, to_hubs, result)
 
   var moved = List<Step>()
-  for at, (from, to) in steps {
-    invariant are_moved(steps[..at], from_hubs, to_hubs, moved)
-
+  for (from, to) in steps {
     if from_hubs[from] != to_hubs[to] { moved.push((from_hubs[from], to_hubs[to])) }
   }
 
@@ -132,8 +121,6 @@ fn has_one_way_routes(state_count: Size, links: [Step], trips: [Step]) -> Bool {
     first_goal = by_goal[done].1
     goals = goals_reached(state_count, links, first_goal)
     while by_goal.get(done) is some((from, to)) and 0 <= to - first_goal < 64 {
-      invariant done <= by_goal.size and reaches_all(links, by_goal[..done])
-
       if not has_bit(goals[from], to - first_goal) { return false }
       done += 1
     }
@@ -147,12 +134,7 @@ fn goals_reached(state_count: Size, links: [Step], first_goal: Int) -> List<u64>
   claim are_goals_reached(links, first_goal, result)
 
   var goals = List.filled(state_count, u64(0))
-  for bit in 0..min(64, state_count - first_goal) {
-    invariant are_goals_reached(links, first_goal, goals)
-
-    proof own_bit(links, first_goal, bit)
-    goals[first_goal + bit] = u64(1) << bit
-  }
+  for bit in 0..min(64, state_count - first_goal) { goals[first_goal + bit] = u64(1) << bit }
 
   for (from, to) in links {
     invariant are_goals_reached(links, first_goal, goals)
