@@ -41,7 +41,7 @@ Biased states (4)
 To mend it, give each end a second move that stays where it is. demo/ audits a search for round trips, and `stet run demo/main.stet` runs it.
 
 ## What you supply
-- **States:** every valid state, once. Any type that can be a Map's key will do.
+- **States:** every valid state, once. Any type will do that can be a Map's key and owns its data, so use Text and not Str.
 - **A cost:** an Int, worked out in full, where lower is better. Scale fractional costs to whole units.
 - **Moves:** all that your search may propose from a state. A move's chance is its share of the `weight` of that state's moves, and each weighs 1 unless you say otherwise.
   - If your search turns down a proposal because it's invalid, list it as a move to the same state, with a change of 0.
