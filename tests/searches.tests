@@ -29,6 +29,10 @@ pub fn Search.kinds(self) -> List<Text> {
   Set.of(@moves.flat_map(moves => moves.map(move => move.kind))).keys()
 }
 
+pub fn Search.has_stray_move(self) -> Bool {
+  @moves.any(moves => moves.any(move => move.weight > 0 and move.to >= @costs.size))
+}
+
 // The chance that `from` proposes `to`, as a numerator and a denominator.
 pub fn Search.chance(self, from: Int, to: Int) -> (Int, Int) {
   total = @moves[from].sum(move => move.weight)

@@ -54,3 +54,75 @@ test "a tiny bias isn't written as none" {
   search.one_way("stay", 1, 1, weight: 1_000_001)
   expect "{search.report()}".contains("1 gains under 0.1% of an even share")
 }
+
+test "a bias of a fifth of a percent is written as a number" {
+  var search = Search([0, 0])
+  search.one_way("go", 0, 1)
+  search.one_way("stay", 0, 0, weight: 499)
+  expect "{search.report()}".contains("1 gains 0.2% of an even share")
+}
+
+test "islands are faults in the headline, though no kind is at fault" {
+  expect "{Search([0, 0]).report()}" == """
+    Faults found in 2 states. The best cost is 0.
+    Islands (2)
+      0, cost 0
+      1, cost 0
+    """
+}
+
+test "every kind is listed, and one of several stand-ins is kept" {
+  var search = Search([0, 0])
+  for kind in ["a", "b", "c", "d", "e"] { search.both_ways(kind, 0, 1) }
+  expect "{search.report()}" == """
+    No faults in 2 states. The best cost is 0.
+    Move kinds (5)
+      a: ok, 2 moves
+      b: ok, 2 moves
+      c: ok, 2 moves
+      d: ok, 2 moves
+      e: ok, 2 moves
+    Each unnecessary by itself: a, b, c, d, e
+    Removable together: b, c, d, e
+    """
+}
+
+test "a dead end needn't be a trap, nor a trap a dead end" {
+  var search = Search([1, 5, 0])
+  search.both_ways("step", 0, 1)
+  search.one_way("step", 1, 2)
+  expect "{search.report()}".ends_with("""
+    Unreachable from elsewhere (1)
+      0 and 1 other, best cost 1
+    Dead ends (1)
+      2, cost 0
+    Local traps (1)
+      0, cost 1
+    """)
+}
+
+test "the most biased states come first, whether they gain or lose, and three are shown" {
+  var search = Search([0, 0, 0, 0, 0])
+  search.one_way("go", 1, 0)
+  search.one_way("go", 1, 1, weight: 9)
+  search.one_way("go", 4, 2)
+  search.one_way("go", 4, 3, weight: 3)
+  expect "{search.report()}".contains("""
+    Biased states (5)
+      4 loses 100.0% of an even share in one step
+      3 gains 75.0% of an even share in one step
+      2 gains 25.0% of an even share in one step
+      and 2 more
+    """)
+}
+
+test "large counts have commas" {
+  expect "{Search(List.filled(1234, 0)).report()}" == """
+    Faults found in 1,234 states. The best cost is 0.
+    Islands (1,234)
+      0, cost 0
+      1, cost 0
+      2, cost 0
+      and 1,231 more
+    """
+}

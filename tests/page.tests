@@ -1,0 +1,166 @@
+// Reads a printed report back, as a user would, and compares it with what the audit found.
+
+import moveaudit { Group, Report }
+import ./searches { Drawn, Search }
+
+// A line at the margin, and the indented lines under it.
+data Section { heading: Text, lines: List<Text> = [] }
+
+fn sections_of(page: Str) -> List<Section> {
+  var sections = List<Section>()
+  for line in page.lines() {
+    if line.strip_prefix("  ") is some(finding) {
+      sections[sections.size - 1].lines.push(finding)
+    } else {
+      sections.push(Section { heading: line })
+    }
+  }
+
+  sections
+}
+
+// The kinds that the line beginning with `label` names.
+fn kinds_after(page: Str, label: Str) -> List<Text> {
+  line = page.lines().first_where(line => line.starts_with(label)) else return []
+  line.trim_prefix(label).split_text(", ").map(kind => "{kind}")
+}
+
+fn counted(count: Int, noun: Str) -> Text {
+  if count == 1 { "1 {noun}" } else { "{count} {noun}s" }
+}
+
+fn name(report: Report<Int>, at: Int) -> Text { "s{report.states[at]}" }
+
+fn step(report: Report<Int>, from: Int, to: Int) -> Text {
+  "{name(report, from)} -> {name(report, to)}"
+}
+
+fn kind_lines(report: Report<Int>) -> List<Text> {
+  report.kinds.map(kind => {
+    var faults = ""
+    if kind.wrong_costs > 0 { faults += ", {counted(kind.wrong_costs, "wrong cost")}" }
+    if kind.stray_moves > 0 {
+      faults += ", {counted(kind.stray_moves, "invalid destination")}"
+    }
+
+    if kind.missing_reversals > 0 {
+      faults += ", {counted(kind.missing_reversals, "missing reversal")}"
+    }
+
+    if kind.uneven_pairs > 0 { faults += ", {counted(kind.uneven_pairs, "uneven pair")}" }
+    "{kind.name}: {if faults == "" { "ok" } else { "FAULTY" }}, {counted(kind.moves, "move")}{faults}"
+  })
+}
+
+// The most biased state comes first, whether it gains or loses. A tie goes to the earlier state.
+fn bias_lines(report: Report<Int>) -> List<Text> {
+  var left = copy report.biased_states, lines = List<Text>()
+  while left.find_where(a => left.all(b => a.gain.abs() >= b.gain.abs())) is some(at) {
+    biased = left[at]
+    left.remove(at)
+    percent = biased.gain.abs() * 100.0
+    amount = if percent < 0.1 { "under 0.1" } else { percent.to_fixed(1) }
+    verb = if biased.gain > 0.0 { "gains" } else { "loses" }
+    lines.push("{name(report, biased.state)} {verb} {amount}% of an even share in one step")
+  }
+
+  lines
+}
+
+fn group_lines(report: Report<Int>, groups: [Group]) -> List<Text> {
+  groups.map(group => match group.states {
+    [only] => "{name(report, only)}, cost {group.best_cost}"
+    else => {
+      others = counted(group.states.size - 1, "other")
+      "{name(report, group.states[0])} and {others}, best cost {group.best_cost}"
+    }
+  })
+}
+
+// Every finding of the report, under its title.
+fn findings(report: Report<Int>) -> List<(Text, List<Text>)> {
+  [
+    (
+      "Wrong costs",
+      report.wrong_costs.map(move => {
+        "{move.kind}: {step(report, move.from, move.to)} claims {move.claimed}, but is {move.actual}"
+      }),
+    ),
+    (
+      "Moves to invalid states",
+      report.stray_moves.map(move => { "{move.kind}: {name(report, move.from)} -> s{move.to}" }),
+    ),
+    (
+      "Missing reversals",
+      report.missing_reversals.map(move => { "{move.kind}: {step(report, move.from, move.to)}" }),
+    ),
+    (
+      "Uneven proposals",
+      report.uneven_pairs.map(pair => {
+        "{step(report, pair.from, pair.to)} has chance {pair.forward}, and back has {pair.reverse}"
+      }),
+    ),
+    ("Biased states", bias_lines(report)),
+    ("Islands", if report.islands.size == 1 { [] } else { group_lines(report, report.islands) }),
+    ("Unreachable from elsewhere", group_lines(report, report.unreachable)),
+    ("Dead ends", group_lines(report, report.dead_ends)),
+    ("Local traps", group_lines(report, report.traps)),
+  ]
+}
+
+fn expect_true_page(search: Search, examples: Size) {
+  report = search.report()
+  verdict = if report.is_clean() { "No faults" } else { "Faults found" }
+  best = search.costs.sorted()[0]
+  var expected: List<Section> = [
+    Section {
+      heading: "{verdict} in {counted(search.costs.size, "state")}. The best cost is {best}.",
+    },
+  ]
+
+  if report.kinds.size > 0 {
+    expected.push(Section {
+      heading: "Move kinds ({report.kinds.size})",
+      lines: kind_lines(report),
+    })
+  }
+
+  for (title, all) in findings(report) {
+    if all.is_empty() { continue }
+    var lines = copy all.first_items(examples)
+    if all.size > examples { lines.push("and {all.size - examples} more") }
+    expected.push(Section { heading: "{title} ({all.size})", lines })
+  }
+
+  if report.unnecessary_kinds.size > 0 {
+    each_alone = report.unnecessary_kinds.join(", ")
+    expected.push(Section { heading: "Each unnecessary by itself: {each_alone}" })
+    expected.push(Section { heading: "Removable together: {report.removable_together.join(", ")}" })
+  }
+
+  expect sections_of(report.describe(state => "s{state}", examples)) == expected
+}
+
+test "the page has each finding under its own heading, and nothing else" (drawn: Drawn) {
+  for examples in [0, 1, 3, 999] { expect_true_page(drawn.search(), examples) }
+}
+
+// This goes by the page and the search alone, and not by the report's fields.
+fn expect_safe_advice(search: Search) {
+  page = "{search.report()}"
+  reaches = search.reach((_, _) => true)
+  if reaches.any(row => row.has(false)) or search.has_stray_move() {
+    expect page.starts_with("Faults found")
+  }
+
+  for kind in kinds_after(page, "Each unnecessary by itself: ") {
+    expect search.reach((_, move) => move.kind != kind) == reaches
+  }
+
+  together = kinds_after(page, "Removable together: ")
+  expect search.reach((_, move) => not together.has(move.kind)) == reaches
+}
+
+test "a user who trusts the page loses no route, and misses no island or stray" (drawn: Drawn) {
+  expect_safe_advice(drawn.search())
+}
