@@ -1,4 +1,4 @@
-import moveaudit { Move, WrongCost }
+import moveaudit { Move, StrayMove, WrongCost }
 import ./searches { Drawn, Search }
 
 test "a change that's off by one is reported, and a right one beside it isn't" {
@@ -21,21 +21,35 @@ test "a change that's only right if it wraps around is wrong" {
   expect search.report().wrong_costs.map(wrong => wrong.actual) == [(i128(1) << 64) - 1]
 }
 
+test "each stray move has its own kind and destination" {
+  var search = Search([0, 0])
+  search.both_ways("flip", 0, 1)
+  search.moves[1].push(Move { kind: "grow", to: 7, cost_change: 0 })
+  search.moves[1].push(Move { kind: "leap", to: 9, cost_change: 0 })
+  expect search.report().stray_moves == [
+    StrayMove { kind: "grow", from: 1, index: 1, to: 7 },
+    StrayMove { kind: "leap", from: 1, index: 2, to: 9 },
+  ]
+}
+
 test "wrong costs and stray moves match a plain search for them" (drawn: Drawn) {
   search = drawn.search()
-  var wrong = List<(Int, Int)>(), stray = List<(Int, Int)>()
+  var wrong = List<WrongCost>(), stray = List<StrayMove<Int>>()
   for from, moves in search.moves {
     for index, move in moves {
       if move.weight == 0 { continue }
       if move.to >= search.costs.size {
-        stray.push((from, index))
+        stray.push(StrayMove { kind: move.kind, from, index, to: search.name(move.to) })
       } else if search.costs[from] + move.cost_change != search.costs[move.to] {
-        wrong.push((from, index))
+        actual = search.costs[move.to] - search.costs[from]
+        claimed = move.cost_change
+        wrong.push(WrongCost { kind: move.kind, from, index, to: move.to, claimed, actual })
       }
     }
   }
 
   report = search.report()
-  expect report.wrong_costs.map(move => (Int(move.from), Int(move.index))) == wrong
-  expect report.stray_moves.map(move => (Int(move.from), Int(move.index))) == stray
+  expect report.wrong_costs == wrong
+  expect report.stray_moves == stray
+  expect report.states == search.states().map(position => search.name(position))
 }

@@ -66,18 +66,17 @@ test "a stray move takes its share of the proposals" {
 
 test "missing reversals match a plain search for them" (drawn: Drawn) {
   search = drawn.search()
-  var expected = List<(Int, Int)>()
+  var expected = List<MissingReversal>()
   for from, moves in search.moves {
     for index, move in moves {
       if move.weight == 0 or move.to >= search.costs.size { continue }
       if not search.moves[move.to].any(back => back.to == from and back.weight > 0) {
-        expected.push((from, index))
+        expected.push(MissingReversal { kind: move.kind, from, index, to: move.to })
       }
     }
   }
 
-  expect search.report().missing_reversals.map(move => (Int(move.from), Int(move.index)))
-    == expected
+  expect search.report().missing_reversals == expected
 }
 
 test "uneven pairs match a comparison of every two states" (drawn: Drawn) {

@@ -1,9 +1,12 @@
-// Small searches for the tests to audit, written out as tables. Their states are 0, 1, 2 and so on,
-// so each state is its own position.
+// Searches for the tests to audit, written out as tables by position. A move to a position past the
+// last state is a stray.
+
+import random
 
 import moveaudit { Move, Report, audit }
 
-pub data Search { costs: List<Int>, moves: List<List<Move<Int>>> }
+// `names` has the state that the audit is given for each position. Any other is its own name.
+pub data Search { costs: List<Int>, moves: List<List<Move<Int>>>, names: List<Int> = [] }
 
 // A search that has a state for each cost, and no moves yet.
 pub fn Search.new(costs: [Int]) -> Search { Search { costs, moves: costs.map(_ => []) } }
@@ -20,8 +23,24 @@ pub fn Search.both_ways(edit self, kind: Str, a: Int, b: Int) {
 
 pub fn Search.states(self) -> List<Int> { List.filled_by(@costs.size, state => state) }
 
+pub fn Search.name(self, position: Int) -> Int { @names.get(position) else position }
+
+fn Search.position(self, name: Int) -> Int { @names.find(name) else name }
+
+// Shuffles the names of the states and the strays, so that mistaking a state for its position gives
+// a wrong answer.
+fn Search.rename(edit self, seed: u64) {
+  var rng = random.new(seed)
+  @names = List.filled_by(@costs.size + stray_count, position => position)
+  rng.shuffle(edit @names)
+}
+
 pub fn Search.report(self) -> Report<Int> {
-  audit(@states(), state => @costs[state], state => @moves[state])
+  audit(
+    @states().map(position => @name(position)),
+    state => @costs[@position(state)],
+    state => @moves[@position(state)].map(move => Move { ..move, to: @name(move.to) }),
+  )
 }
 
 // The kinds, in the order that they first appear.
@@ -62,12 +81,15 @@ pub fn Search.reach(self, keep: fn(Int, Move<Int>) -> Bool) -> List<List<Bool>> 
   reaches
 }
 
+// How many different invalid states a generated search can lead to.
+const stray_count = 3
+
 // A generated search has few states, kinds and weights, so that its moves often meet.
 type Few = Int where 0 <= it <= 2
 type Place = Int where 0 <= it <= 6
 data DrawnMove { kind: Few, from: Place, to: Place, weight: Few, is_wrong: Bool, is_two_way: Bool }
 
-pub data Drawn { first_cost: Few, other_costs: List<Few>, moves: List<DrawnMove> }
+pub data Drawn { first_cost: Few, other_costs: List<Few>, moves: List<DrawnMove>, seed: u64 }
   where other_costs.size <= 6
 
 pub fn Drawn.search(self) -> Search {
@@ -76,14 +98,16 @@ pub fn Drawn.search(self) -> Search {
 
   var search = Search(costs)
   for move in @moves {
-    // `to` may be one past the last state, which makes a stray move.
+    // A move that lands just past the last state goes on to one of the invalid ones.
     from = move.from % costs.size
-    to = move.to % (costs.size + 1)
+    var to = move.to % (costs.size + 1)
+    if to == costs.size { to += search.moves[from].size % stray_count }
     kind = "kind {move.kind}"
     cost_change = (costs.get(to) else 0) - costs[from] + if move.is_wrong { 1 } else { 0 }
     search.moves[from].push(Move { kind, to, cost_change, weight: move.weight })
     if move.is_two_way and to < costs.size { search.one_way(kind, to, from, move.weight) }
   }
 
+  search.rename(@seed)
   search
 }
