@@ -1,4 +1,5 @@
 import moveaudit { BiasedState }
+import ./larger { Larger }
 import ./searches { Drawn, Search }
 
 test "the middle of a line is favored over its ends" {
@@ -30,8 +31,7 @@ test "a bias is found when its denominator is too large for any fixed size" {
   expect search.report().biased_states.map(biased => biased.is_favored) == [true, false, false]
 }
 
-test "biased states match one step of an even spread of walkers" (drawn: Drawn) {
-  search = drawn.search()
+fn expect_plain_bias(search: Search) {
   states = search.states()
 
   // With this many walkers on each state, every move takes a whole number of them.
@@ -56,4 +56,12 @@ test "biased states match one step of an even spread of walkers" (drawn: Drawn) 
       is_favored: walkers[state] > crowd,
       gain: F64(walkers[state] - crowd) / F64(crowd),
     })
+}
+
+test "biased states match one step of an even spread of walkers" (drawn: Drawn) {
+  expect_plain_bias(drawn.search())
+}
+
+test "biased states match on larger searches" (larger: Larger) {
+  expect_plain_bias(larger.search())
 }

@@ -1,4 +1,5 @@
 import moveaudit { Move, StrayMove, WrongCost }
+import ./larger { Larger }
 import ./searches { Drawn, Search }
 
 test "a change that's off by one is reported, and a right one beside it isn't" {
@@ -32,8 +33,7 @@ test "each stray move has its own kind and destination" {
   ]
 }
 
-test "wrong costs and stray moves match a plain search for them" (drawn: Drawn) {
-  search = drawn.search()
+fn expect_plain_costs_and_strays(search: Search) {
   var wrong = List<WrongCost>(), stray = List<StrayMove<Int>>()
   for from, moves in search.moves {
     for index, move in moves {
@@ -52,4 +52,12 @@ test "wrong costs and stray moves match a plain search for them" (drawn: Drawn) 
   expect report.wrong_costs == wrong
   expect report.stray_moves == stray
   expect report.states == search.states().map(position => search.name(position))
+}
+
+test "wrong costs and stray moves match a plain search for them" (drawn: Drawn) {
+  expect_plain_costs_and_strays(drawn.search())
+}
+
+test "wrong costs and stray moves match on larger searches" (larger: Larger) {
+  expect_plain_costs_and_strays(larger.search())
 }

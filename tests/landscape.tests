@@ -1,4 +1,5 @@
 import moveaudit { Group }
+import ./larger { Larger }
 import ./searches { Drawn, Search }
 
 fn members(groups: [Group]) -> List<List<Int>> {
@@ -41,8 +42,7 @@ fn circles(reaches: [List<Bool>]) -> List<List<Int>> {
   found
 }
 
-test "islands match what's reachable once every move is given a way back" (drawn: Drawn) {
-  search = drawn.search()
+fn expect_plain_islands(search: Search) {
   var undirected = copy search
   for from, moves in search.moves {
     for move in moves {
@@ -57,8 +57,13 @@ test "islands match what's reachable once every move is given a way back" (drawn
   expect islands.all(island => island.states.map(at => search.costs[at]).min() == island.best_cost)
 }
 
-test "unreachable groups and dead ends match a table of what reaches what" (drawn: Drawn) {
-  search = drawn.search()
+test "islands match what's reachable once every move is given a way back" (drawn: Drawn) {
+  expect_plain_islands(drawn.search())
+}
+
+test "islands match on larger searches" (larger: Larger) { expect_plain_islands(larger.search()) }
+
+fn expect_plain_one_way_groups(search: Search) {
   reaches = search.reach((_, _) => true)
   var unreachable = List<List<Int>>(), dead_ends = List<List<Int>>()
   for circle in circles(reaches) {
@@ -71,6 +76,14 @@ test "unreachable groups and dead ends match a table of what reaches what" (draw
 
   report = search.report()
   expect members(report.unreachable) == unreachable and members(report.dead_ends) == dead_ends
+}
+
+test "unreachable groups and dead ends match a table of what reaches what" (drawn: Drawn) {
+  expect_plain_one_way_groups(drawn.search())
+}
+
+test "unreachable groups and dead ends match on larger searches" (larger: Larger) {
+  expect_plain_one_way_groups(larger.search())
 }
 
 fn line_of(costs: [Int]) -> Search {
@@ -97,8 +110,7 @@ test "a state that has no moves is a trap if there's a better one" {
   expect members(Search([1, 0]).report().traps) == [[0]]
 }
 
-test "traps match a table of what's reachable without going uphill" (drawn: Drawn) {
-  search = drawn.search()
+fn expect_plain_traps(search: Search) {
   states = search.states()
   slides = search.reach((from, move) => search.costs[move.to] <= search.costs[from])
   expected = circles(slides).filter(circle => {
@@ -114,3 +126,9 @@ test "traps match a table of what's reachable without going uphill" (drawn: Draw
     + members(report.traps).flat_map(trap => trap)
   expect states.all(start => ends.any(end => slides[start][end]))
 }
+
+test "traps match a table of what's reachable without going uphill" (drawn: Drawn) {
+  expect_plain_traps(drawn.search())
+}
+
+test "traps match on larger searches" (larger: Larger) { expect_plain_traps(larger.search()) }

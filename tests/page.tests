@@ -1,6 +1,7 @@
 // Reads a printed report back, as a user would, and compares it with what the audit found.
 
 import moveaudit { Group, Report }
+import ./larger { Larger }
 import ./searches { Drawn, Search }
 
 // A line at the margin, and the indented lines under it.
@@ -163,4 +164,10 @@ fn expect_safe_advice(search: Search) {
 
 test "a user who trusts the page loses no route, and misses no island or stray" (drawn: Drawn) {
   expect_safe_advice(drawn.search())
+}
+
+test "the page is true of larger searches, and safe to trust" (larger: Larger) {
+  search = larger.search()
+  expect_true_page(search, 999)
+  expect_safe_advice(search)
 }

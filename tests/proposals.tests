@@ -1,4 +1,5 @@
 import moveaudit { Fraction, MissingReversal, Move, UnevenPair }
+import ./larger { Larger }
 import ./searches { Drawn, Search }
 
 test "a move may be undone by one of another kind" {
@@ -64,8 +65,7 @@ test "a stray move takes its share of the proposals" {
   expect search.report().uneven_pairs.map(pair => pair.reverse) == [Fraction(1, 2)]
 }
 
-test "missing reversals match a plain search for them" (drawn: Drawn) {
-  search = drawn.search()
+fn expect_plain_reversals(search: Search) {
   var expected = List<MissingReversal>()
   for from, moves in search.moves {
     for index, move in moves {
@@ -79,8 +79,15 @@ test "missing reversals match a plain search for them" (drawn: Drawn) {
   expect search.report().missing_reversals == expected
 }
 
-test "uneven pairs match a comparison of every two states" (drawn: Drawn) {
-  search = drawn.search()
+test "missing reversals match a plain search for them" (drawn: Drawn) {
+  expect_plain_reversals(drawn.search())
+}
+
+test "missing reversals match on larger searches" (larger: Larger) {
+  expect_plain_reversals(larger.search())
+}
+
+fn expect_plain_uneven_pairs(search: Search) {
   var expected = List<UnevenPair>()
   for from in 0..search.costs.size {
     for to in 0..search.costs.size {
@@ -93,4 +100,12 @@ test "uneven pairs match a comparison of every two states" (drawn: Drawn) {
   }
 
   expect search.report().uneven_pairs.sorted_by(pair => (pair.from, pair.to)) == expected
+}
+
+test "uneven pairs match a comparison of every two states" (drawn: Drawn) {
+  expect_plain_uneven_pairs(drawn.search())
+}
+
+test "uneven pairs match on larger searches" (larger: Larger) {
+  expect_plain_uneven_pairs(larger.search())
 }

@@ -1,3 +1,4 @@
+import ./larger { Larger }
 import ./searches { Drawn, Search }
 
 test "a shortcut is unnecessary, and the steps that it skips aren't" {
@@ -44,12 +45,19 @@ fn loses_nothing(search: Search, removed: [Text]) -> Bool {
   search.reach((_, move) => not removed.has(move.kind)) == search.reach((_, _) => true)
 }
 
-test "removal matches tables of what reaches what, before and after" (drawn: Drawn) {
-  search = drawn.search()
+fn expect_plain_removal(search: Search) {
   report = search.report()
   expect report.unnecessary_kinds == search.kinds().filter(kind => loses_nothing(search, [kind]))
 
   together = report.removable_together
   expect loses_nothing(search, together)
   expect search.kinds().all(kind => together.has(kind) == loses_nothing(search, together + [kind]))
+}
+
+test "removal matches tables of what reaches what, before and after" (drawn: Drawn) {
+  expect_plain_removal(drawn.search())
+}
+
+test "unnecessary kinds match on larger searches" (larger: Larger) {
+  expect_plain_removal(larger.search())
 }

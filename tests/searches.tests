@@ -29,7 +29,7 @@ fn Search.position(self, name: Int) -> Int { @names.find(name) else name }
 
 // Shuffles the names of the states and the strays, so that mistaking a state for its position gives
 // a wrong answer.
-fn Search.rename(edit self, seed: u64) {
+pub fn Search.rename(edit self, seed: u64) {
   var rng = random.new(seed)
   @names = List.filled_by(@costs.size + stray_count, position => position)
   rng.shuffle(edit @names)
@@ -72,8 +72,9 @@ pub fn Search.reach(self, keep: fn(Int, Move<Int>) -> Bool) -> List<List<Bool>> 
 
   for via in 0..count {
     for from in 0..count {
+      if not reaches[from][via] { continue }
       for to in 0..count {
-        if reaches[from][via] and reaches[via][to] { reaches[from][to] = true }
+        if reaches[via][to] { reaches[from][to] = true }
       }
     }
   }

@@ -1,4 +1,5 @@
 import moveaudit { KindSummary, Move }
+import ./larger { Larger }
 import ./searches { Drawn, Search }
 
 test "a single state with no moves is clean" { expect Search([7]).report().is_clean() }
@@ -62,12 +63,19 @@ fn plain_summary(search: Search, name: Text) -> KindSummary {
   kind
 }
 
-test "the summaries and the verdict match a plain count" (drawn: Drawn) {
-  search = drawn.search()
+fn expect_plain_verdict(search: Search) {
   report = search.report()
   expect report.kinds == search.kinds().map(name => plain_summary(search, name))
 
   is_connected = search.reach((_, _) => true).all(row => not row.has(false))
   expect report.is_connected() == is_connected
   expect report.is_clean() == (is_connected and report.faulty_kinds().is_empty())
+}
+
+test "the summaries and the verdict match a plain count" (drawn: Drawn) {
+  expect_plain_verdict(drawn.search())
+}
+
+test "the summaries and the verdict match on larger searches" (larger: Larger) {
+  expect_plain_verdict(larger.search())
 }
