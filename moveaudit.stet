@@ -35,6 +35,28 @@ pub fn audit<State: Key + Copy + Owned, E>(
   cost: fn(State) -> Int fails E,
   moves: fn(State) -> List<Move<State>> fails E,
 ) -> Report<State> fails Problem | E {
+  // Valid input is never refused, and no other is accepted.
+  claim if move_graph.are_valid_states(states) and every state in states {
+    cost(state) returns _ and moves(state) returns offered and move_graph.has_valid_weights(offered)
+  } {
+    succeeds
+  }
+
+  claim if succeeds {
+    move_graph.are_valid_states(states) and every state in states {
+      if moves(state) returns offered { move_graph.has_valid_weights(offered) }
+    }
+  }
+
+  // A refusal names a problem that the input really has.
+  claim if fails Problem(problem) {
+    match problem {
+      :no_states | :repeated_state(_) => move_graph.has_bad_states(states, problem)
+      :negative_weight(at) | :too_much_weight(at) =>
+        at < states.size and move_graph.has_bad_weights(moves(states[at]), at, problem)
+    }
+  }
+
   // `build` claims that its graph holds just what the author's functions say.
   claim if succeeds and move_graph.build(states, cost, moves) returns (graph, _) {
     is_true_of(graph, result)

@@ -65,6 +65,28 @@ pub fn build<State: Key + Copy + Owned, E>(
     }
   }
 
+  // Valid input is never refused, and no other is accepted.
+  claim if are_valid_states(states) and every state in states {
+    cost(state) returns _ and moves(state) returns offered and has_valid_weights(offered)
+  } {
+    succeeds
+  }
+
+  claim if succeeds {
+    are_valid_states(states) and every state in states {
+      if moves(state) returns offered { has_valid_weights(offered) }
+    }
+  }
+
+  // A refusal names a problem that the input really has.
+  claim if fails Problem(problem) {
+    match problem {
+      :no_states | :repeated_state(_) => has_bad_states(states, problem)
+      :negative_weight(at) | :too_much_weight(at) =>
+        at < states.size and has_bad_weights(moves(states[at]), at, problem)
+    }
+  }
+
   positions = positions_of(states)
   var nodes = List<Node>(), kinds = Set<Text>(), strays = List<StrayMove<State>>()
   for from, state in states {
@@ -102,7 +124,8 @@ fn add_strays<State: Copy + Owned>(
 }
 
 fn positions_of<State: Key + Copy + Owned>(states: [State]) -> Map<State, Size> {
-  claim fails == (states.is_empty() or has_repeat(states))
+  claim succeeds == are_valid_states(states)
+  claim if fails problem { has_bad_states(states, problem) }
   claim if succeeds { are_positions(result, states) }
 
   // An empty list would pass every check, and hide the bug in whatever made it.
@@ -119,8 +142,8 @@ fn positions_of<State: Key + Copy + Owned>(states: [State]) -> Map<State, Size> 
 }
 
 fn total_weight_of<State>(moves: [Move<State>], from: Size) -> Int {
-  claim fails
-    == (moves.any(move => move.weight < 0) or moves.sum(move => move.weight) > Int.max_value())
+  claim succeeds == has_valid_weights(moves)
+  claim if fails problem { has_bad_weights(moves, from, problem) }
   claim if succeeds { result == moves.sum(move => move.weight) }
 
   var total = 0
@@ -152,6 +175,32 @@ fn edges_of<State: Key>(
   }
 
   edges
+}
+
+pub spec fn are_valid_states<State: Equal>(states: [State]) -> Bool {
+  states.size > 0 and not has_repeat(states)
+}
+
+pub spec fn has_valid_weights<State>(moves: [Move<State>]) -> Bool {
+  moves.all(move => move.weight >= 0) and moves.sum(move => move.weight) <= Int.max_value()
+}
+
+// Whether the states have this problem, at the position that it names.
+pub spec fn has_bad_states<State: Equal>(states: [State], problem: Problem) -> Bool {
+  match problem {
+    :no_states => states.size == 0
+    :repeated_state(at) => at < states.size and states[..at].has(states[at])
+    else => false
+  }
+}
+
+// The same, for the moves from the state `from`. A negative weight doesn't make up for large ones.
+pub spec fn has_bad_weights<State>(moves: [Move<State>], from: Int, problem: Problem) -> Bool {
+  match problem {
+    :negative_weight(at) => at == from and moves.any(move => move.weight < 0)
+    :too_much_weight(at) => at == from and moves.sum(move => max(move.weight, 0)) > Int.max_value()
+    else => false
+  }
 }
 
 // Whether a node has an edge for each of these moves, which says the same as the move.

@@ -47,3 +47,29 @@ fn broken_cost(_state: Text) -> Int { fail Broken {} }
 test "the author's own failure is passed on" {
   expect audit(both, broken_cost, _ => to_a([])) fails Broken {}
 }
+
+fn broken_moves(state: Text) -> List<Move<Text>> {
+  if state == "b" { fail Broken {} }
+  to_a([1])
+}
+
+test "so is a failure of the moves, even from the last state" {
+  expect audit(both, free, broken_moves) fails Broken {}
+}
+
+test "each function is called once for each state, and never for a stray" {
+  var costed = List<Text>(), expanded = List<Text>()
+  _ = audit(
+    ["b", "c"].map(name => "{name}"),
+    state => {
+      costed.push(state)
+      0
+    },
+    state => {
+      expanded.push(state)
+      to_a([1, 1])
+    },
+  )
+
+  expect costed == ["b", "c"] and expanded == ["b", "c"]
+}
