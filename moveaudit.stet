@@ -57,6 +57,15 @@ pub fn audit<State: Key + Copy + Owned, E>(
     }
   }
 
+  // Each stray move is listed once, and nothing else is.
+  claim if succeeds {
+    move_graph.are_distinct_strays(result.stray_moves, states.size) and every at in 0..states.size {
+      if moves(states[at]) returns offered {
+        move_graph.lists_strays(result.stray_moves, at, offered, states)
+      }
+    }
+  }
+
   // `build` claims that its graph holds just what the author's functions say.
   claim if succeeds and move_graph.build(states, cost, moves) returns (graph, _) {
     is_true_of(graph, result)

@@ -65,6 +65,12 @@ pub fn build<State: Key + Copy + Owned, E>(
     }
   }
 
+  // Each stray move is listed once, and nothing else is.
+  claim if succeeds {
+    are_distinct_strays(result.1, states.size)
+      and every at in 0..states.size { lists_strays(result.1, at, moves(states[at]), states) }
+  }
+
   // Valid input is never refused, and no other is accepted.
   claim if are_valid_states(states) and every state in states {
     cost(state) returns _ and moves(state) returns offered and has_valid_weights(offered)
@@ -95,10 +101,16 @@ pub fn build<State: Key + Copy + Owned, E>(
       node.cost == cost(states[at]) and mirrors(node, moves(states[at]), states, kinds.keys())
     }
 
+    invariant are_distinct_strays(strays, from)
+    invariant every at in 0..from { lists_strays(strays, at, moves(states[at]), states) }
+
     offered = moves(state)
     total_weight = total_weight_of(offered, from)
     edges = edges_of(offered, positions, edit kinds)
+    spec before = strays
     add_strays(edit strays, from, offered, edges)
+    prove lists_strays(strays, from, offered, states)
+    prove every at in 0..from { lists_strays(strays, at, moves(states[at]), states) }
     node = Node { cost: cost(state), edges, total_weight }
     prove mirrors(node, offered, states, kinds.keys())
 
@@ -110,13 +122,29 @@ pub fn build<State: Key + Copy + Owned, E>(
   (MoveGraph { nodes, kinds: kinds.keys() }, strays)
 }
 
-fn add_strays<State: Copy + Owned>(
+fn add_strays<State: Equal + Copy + Owned>(
   edit strays: List<StrayMove<State>>,
   from: Size,
   moves: [Move<State>],
   edges: [Edge],
 ) {
+  proved require are_distinct_strays(strays, from), edges.size == moves.size
+  claim are_distinct_strays(strays, from + 1) and (old strays).is_prefix_of(strays)
+  claim every stray in strays[(old strays).size..] {
+    stray.from == from
+      and stands_for_stray(stray, moves)
+      and moves[stray.index].weight > 0
+      and edges[stray.index].to is none
+  }
+
+  claim every index, move in moves {
+    if move.weight > 0 and edges[index].to is none { has_stray(strays, from, index) }
+  }
+
   for index, move in moves {
+    invariant are_distinct_strays(strays, from + 1) and (old strays).is_prefix_of(strays)
+    invariant every stray in strays { stray.from < from or stray.index < index }
+
     if move.weight > 0 and edges[index].to is none {
       strays.push(StrayMove { kind: move.kind, from, index, to: move.to })
     }
@@ -175,6 +203,46 @@ fn edges_of<State: Key>(
   }
 
   edges
+}
+
+// Whether `strays` has just those of the `moves` from the state `from` that leave the `states`.
+pub spec fn lists_strays<State: Equal>(
+  strays: [StrayMove<State>],
+  from: Int,
+  moves: [Move<State>],
+  states: [State],
+) -> Bool {
+  opaque
+
+  (every stray in strays {
+    if stray.from == from {
+      stands_for_stray(stray, moves) and is_stray(moves[stray.index], states)
+    }
+  })
+    and every index, move in moves {
+      if is_stray(move, states) { has_stray(strays, from, index) }
+    }
+}
+
+pub spec fn is_stray<State: Equal>(move: Move<State>, states: [State]) -> Bool {
+  move.weight > 0 and not states.has(move.to)
+}
+
+spec fn stands_for_stray<State: Equal>(stray: StrayMove<State>, moves: [Move<State>]) -> Bool {
+  stray.index < moves.size
+    and stray.kind == moves[stray.index].kind
+    and stray.to == moves[stray.index].to
+}
+
+spec fn has_stray<State>(strays: [StrayMove<State>], from: Int, index: Int) -> Bool {
+  any stray in strays { stray.from == from and stray.index == index }
+}
+
+// Whether they're all from the first `count` states, and no move is listed twice.
+pub spec fn are_distinct_strays<State>(strays: [StrayMove<State>], count: Int) -> Bool {
+  every at, stray in strays {
+    stray.from < count and not has_stray(strays[..at], stray.from, stray.index)
+  }
 }
 
 pub spec fn are_valid_states<State: Equal>(states: [State]) -> Bool {
