@@ -99,8 +99,11 @@ pub fn audit<State: Key + Copy + Owned, E>(
 // What's proved of a report. The rest of it is tested.
 spec fn is_true_of<State>(graph: move_graph.MoveGraph, found: Report<State>) -> Bool {
   costs.lists_wrong_costs(graph, found.wrong_costs)
+    and costs.has_each_once(found.wrong_costs)
     and proposals.lists_missing_reversals(graph, found.missing_reversals)
+    and proposals.has_each_move_once(found.missing_reversals)
     and proposals.lists_uneven_pairs(graph, found.uneven_pairs)
+    and proposals.has_each_pair_once(found.uneven_pairs)
     and (every kind in found.unnecessary_kinds { removal.loses_no_route(graph, [kind]) })
     and removal.loses_no_route(graph, found.removable_together)
 }

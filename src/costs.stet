@@ -7,11 +7,18 @@ import ./move_graph { MoveGraph }
 pub data WrongCost { kind: Text, from: Size, index: Size, to: Size, claimed: Int, actual: i128 }
 
 pub fn wrong_costs(graph: MoveGraph) -> List<WrongCost> {
-  claim lists_wrong_costs(graph, result)
+  claim lists_wrong_costs(graph, result) and has_each_once(result)
 
   var found = List<WrongCost>()
   for from, node in graph.nodes {
+    invariant has_each_once(found) and every wrong in found { wrong.from < from }
+
     for index, edge in node.edges {
+      invariant has_each_once(found)
+      invariant every wrong in found {
+        wrong.from < from or (wrong.from == from and wrong.index < index)
+      }
+
       to = edge.to else continue
       actual = i128(graph.nodes[to].cost) - i128(node.cost)
       if actual != edge.cost_change {
@@ -31,6 +38,10 @@ pub spec fn lists_wrong_costs(graph: MoveGraph, found: [WrongCost]) -> Bool {
       if is_wrong(graph, from, index) { is_listed(found, from, index) }
     }
   }
+}
+
+pub spec fn has_each_once(found: [WrongCost]) -> Bool {
+  every at, wrong in found { not is_listed(found[..at], wrong.from, wrong.index) }
 }
 
 spec fn is_listed(found: [WrongCost], from: Int, index: Int) -> Bool {

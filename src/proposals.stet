@@ -55,10 +55,18 @@ pub fn is_likelier(proposals: [Proposal], from: Size, to: Size) -> Bool {
 pub fn missing_reversals(graph: MoveGraph, proposals: [Proposal]) -> List<MissingReversal> {
   proved require are_proposals_of(graph, proposals)
   claim lists_missing_reversals(graph, result)
+  claim has_each_move_once(result)
 
   var found = List<MissingReversal>()
   for from, node in graph.nodes {
+    invariant has_each_move_once(found) and every move in found { move.from < from }
+
     for index, edge in node.edges {
+      invariant has_each_move_once(found)
+      invariant every move in found {
+        move.from < from or (move.from == from and move.index < index)
+      }
+
       if edge.to is some(to) and not proposals[to].weights.has(from) {
         found.push(MissingReversal { kind: graph.kinds[edge.kind], from, index, to })
       }
@@ -71,14 +79,21 @@ pub fn missing_reversals(graph: MoveGraph, proposals: [Proposal]) -> List<Missin
 pub fn uneven_pairs(graph: MoveGraph, proposals: [Proposal]) -> List<UnevenPair> {
   proved require are_proposals_of(graph, proposals)
   claim lists_uneven_pairs(graph, result)
+  claim has_each_pair_once(result)
 
   var found = List<UnevenPair>()
   for from in 0..graph.nodes.size {
     invariant every pair in found { is_true_pair(graph, pair) }
+    invariant has_each_pair_once(found) and every pair in found { pair.from < from }
 
     destinations = proposals[from].weights.keys()
     for at, to in destinations {
       invariant every pair in found { is_true_pair(graph, pair) }
+      invariant has_each_pair_once(found)
+      invariant every pair in found {
+        pair.from < from or (pair.from == from and destinations[..at].has(pair.to))
+      }
+
       invariant has_pairs_before(graph, found, from)
       invariant every done in destinations[..at] {
         if is_uneven(graph, from, done) { has_pair(found, from, done) }
@@ -135,6 +150,10 @@ pub spec fn lists_missing_reversals(graph: MoveGraph, found: [MissingReversal]) 
   }
 }
 
+pub spec fn has_each_move_once(found: [MissingReversal]) -> Bool {
+  every at, move in found { not has_move(found[..at], move.from, move.index) }
+}
+
 spec fn has_move(found: [MissingReversal], from: Int, index: Int) -> Bool {
   any move in found { move.from == from and move.index == index }
 }
@@ -157,6 +176,11 @@ spec fn is_true_reversal(graph: MoveGraph, move: MissingReversal) -> Bool {
 pub spec fn lists_uneven_pairs(graph: MoveGraph, found: [UnevenPair]) -> Bool {
   (every pair in found { is_true_pair(graph, pair) })
     and has_pairs_before(graph, found, graph.nodes.size)
+}
+
+// A pair can't also be listed the other way round, since only one of its states is the likelier.
+pub spec fn has_each_pair_once(found: [UnevenPair]) -> Bool {
+  every at, pair in found { not has_pair(found[..at], pair.from, pair.to) }
 }
 
 spec fn has_pair(found: [UnevenPair], from: Int, to: Int) -> Bool {
