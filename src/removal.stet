@@ -1,7 +1,8 @@
 // Finds the kinds of move that a search could do without.
 
 import ./move_graph { Edge, MoveGraph }
-import ./routes { Step }
+import ./routes
+import ./steps { Step, is_closed, reaches_all }
 
 // The kinds that can each be removed alone. Two of them may stand in for each other, so it isn't
 // always safe to remove them all.
@@ -78,12 +79,12 @@ pub spec fn loses_no_route(graph: MoveGraph, removed: [Text]) -> Bool {
 // Whether some moves lead from `start` to `end`, without the `removed` kinds. That's so exactly if
 // `end` is in every group that has `start` in it and that none of those moves leaves.
 spec fn can_reach(graph: MoveGraph, removed: [Text], start: Int, end: Int) -> Bool {
-  every group: Set<Int> {
+  every group: SpecSet<Int> {
     if has_no_exit(graph, removed, group) and group.has(start) { group.has(end) }
   }
 }
 
-spec fn has_no_exit(graph: MoveGraph, removed: [Text], group: Set<Int>) -> Bool {
+spec fn has_no_exit(graph: MoveGraph, removed: [Text], group: SpecSet<Int>) -> Bool {
   every from in 0..graph.nodes.size {
     every to: Int {
       if group.has(from) and has_step(graph, removed, from, to) { group.has(to) }
@@ -119,14 +120,14 @@ spec fn is_covered(from: Int, edge: Edge, kept: [Step], lost: [Step]) -> Bool {
 
 proof fn detours_suffice(graph: MoveGraph, removed: [Text], kept: [Step], lost: [Step]) {
   require are_left(graph, removed, kept), are_covered(graph, graph.nodes.size, kept, lost)
-  require routes.reaches_all(kept, lost)
+  require reaches_all(kept, lost)
   claim loses_no_route(graph, removed)
 
   // If no kept move leaves a group, no detour does, and so no removed move does either.
-  prove every group: Set<Int> {
+  prove every group: SpecSet<Int> {
     if has_no_exit(graph, removed, group) { has_no_exit(graph, [], group) }
   } by {
-    prove routes.is_closed(kept, group)
-    prove routes.is_closed(lost, group)
+    prove is_closed(kept, group)
+    prove is_closed(lost, group)
   }
 }

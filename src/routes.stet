@@ -8,28 +8,7 @@ part routes_proof
 
 import graph { Graph }
 
-// A state, and one that it leads to.
-pub type Step = (Int, Int)
-
-// Whether some steps lead from `start` to `end`, one after another. That's so exactly if `end` is
-// in every group that has `start` in it and that no step leaves.
-pub spec fn reaches(steps: [Step], start: Int, end: Int) -> Bool {
-  opaque
-
-  every group: Set<Int> {
-    if is_closed(steps, group) and group.has(start) { group.has(end) }
-  }
-}
-
-pub spec fn is_closed(steps: [Step], group: Set<Int>) -> Bool {
-  every step in steps {
-    if group.has(step.0) { group.has(step.1) }
-  }
-}
-
-pub spec fn reaches_all(steps: [Step], trips: [Step]) -> Bool {
-  every trip in trips { reaches(steps, trip.0, trip.1) }
-}
+import ./steps { Step, reaches, reaches_all }
 
 // Whether `steps` give each of the `trips` a route from its first state to its second.
 pub fn has_routes(state_count: Size, steps: [Step], trips: [Step]) -> Bool {

@@ -13,14 +13,14 @@ spec fn has_only(edges: Graph, steps: [Step]) -> Bool {
 
 // Like `reaches`. It also covers the states outside a group, since no backward edge leaves those.
 spec fn leads(edges: Graph, start: Int, end: Int) -> Bool {
-  every group: Set<Int> {
+  every group: SpecSet<Int> {
     every side: Bool {
       if stays_on(edges, group, side) and group.has(start) == side { group.has(end) == side }
     }
   }
 }
 
-spec fn stays_on(edges: Graph, group: Set<Int>, side: Bool) -> Bool {
+spec fn stays_on(edges: Graph, group: SpecSet<Int>, side: Bool) -> Bool {
   every from in 0..edges.node_count {
     every to in edges.successors(from) {
       if group.has(from) == side { group.has(Int(to)) == side }
