@@ -14,7 +14,6 @@ pub data Circles { count: Size, labels: List<Size> }
 
 pub spec fn are_circles(steps: [Step], state_count: Int, circles: Circles) -> Bool {
   circles.labels.size == state_count
-    and state_count <= 1 << 30
     and are_within(steps, state_count)
     and (every label in circles.labels { label < circles.count })
     and (every step in steps { circles.labels[step.1] <= circles.labels[step.0] })

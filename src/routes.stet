@@ -1,96 +1,48 @@
 // Answers many questions of the form "can this state reach that one?" at once.
 //
 // A search for each would be too slow. So states that can all reach each other are first merged
-// into one hub, which answers most questions in linear time. The rest take a pass over the graph
-// for every 64 states.
+// into one circle, which answers most questions in linear time. The rest take a pass over the graph
+// for every 64 circles.
 
 part routes_proof
 
-import graph { Graph }
-
-import ./steps { Step, reaches, reaches_all }
+import ./circles { Circles, are_circles, circles_of }
+import ./steps { Step, are_within, reaches, reaches_all, stays_inside }
 
 // Whether `steps` give each of the `trips` a route from its first state to its second.
 pub fn has_routes(state_count: Size, steps: [Step], trips: [Step]) -> Bool {
-  claim if result { reaches_all(steps, trips) }
+  claim result == reaches_all(steps, trips)
 
-  forward = graph_of(state_count, steps)
-  backward = graph_of(state_count, flipped(steps))
-
-  // A component is numbered after all those that it leads to. So if the searches start in that
-  // order, or going backward in the opposite one, each stays in its own component.
-  components = forward.strongly_connected_components()
-  hubs = List.filled_by(components.count, component => Int(components.members(component)[0]))
-  hub_before = first_finders(forward, hubs)
-  hub_after = first_finders(backward, hubs.reversed())
-
-  // A state's two hubs are the same one, but each search proves the route in its own direction.
-  prove every state, hub in hub_before { reaches(steps, hub, state) }
-  prove every state, hub in hub_after { reaches(steps, state, hub) } by {
-    found_backward(backward, steps, hub, state)
+  circles = circles_of(state_count, steps)
+  var links = between_circles(steps, circles.labels)
+  links.sort_by_int(((from, _)) => from)
+  circle_trips = between_circles(trips, circles.labels)
+  prove are_merged(steps, circles.labels, links)
+  prove every trip in trips {
+    reaches(steps, trip.0, trip.1) == reaches(links, circles.labels[trip.0], circles.labels[trip.1])
+  } by {
+    merging_keeps_routes(steps, circles, links, trip.0, trip.1)
   }
 
-  var links = between_hubs(steps, hub_before, hub_after)
-  links.sort_by_int(((from, _)) => components.labels[from])
-  hub_trips = between_hubs(trips, hub_after, hub_before)
-  answer = has_one_way_routes(state_count, links, hub_trips)
-  prove if answer { reaches_all(steps, trips) } by { routes_of_routes(steps, links, hub_trips) }
-
-  answer
+  has_one_way_routes(circles.count, links, circle_trips)
 }
 
-fn graph_of(state_count: Size, steps: [Step]) -> Graph {
-  claim has_only(result, steps)
+// Moves each step's ends to their circles, and leaves out those that then go nowhere.
+fn between_circles(steps: [Step], labels: [Size]) -> List<Step> {
+  claim are_merged(steps, labels, result)
 
-  Graph.from_edges(state_count, steps) else panic("there are at most 2^30 states and moves")
-}
-
-fn flipped(steps: [Step]) -> List<Step> { steps.map(((from, to)) => (to, from)) }
-
-// Searches from each start in turn, and returns the start that first found each state. A state that
-// none of them found stands for itself.
-fn first_finders(edges: Graph, starts: [Int]) -> List<Int> {
-  claim are_finders(edges, result)
-
-  var finders = List.filled_by(edges.node_count, state => state)
-  var is_found = List.filled(edges.node_count, false), pending = List<Int>()
-  for start in starts {
-    is_found[start] = true
-    pending.push(start)
-    while pending.pop() is some(state) {
-      invariant are_finders(edges, finders)
-      invariant every waiting in pending { leads(edges, start, waiting) }
-
-      for next in edges.successors(state) {
-        invariant are_finders(edges, finders)
-
-        if is_found[next] { continue }
-        proof leads_on(edges, start, state, next)
-        is_found[next] = true
-        finders[next] = start
-        pending.push(next)
-      }
-    }
-  }
-
-  finders
-}
-
-// Moves each step's ends to their hubs, and leaves out those that then go nowhere.
-fn between_hubs(steps: [Step], from_hubs: [Int], to_hubs: [Int]) -> List<Step> {
-  claim are_moved(steps, from_hubs, to_hubs, result)
-
-  var moved = List<Step>()
+  var merged = List<Step>()
   for (from, to) in steps {
-    if from_hubs[from] != to_hubs[to] { moved.push((from_hubs[from], to_hubs[to])) }
+    if labels[from] != labels[to] { merged.push((labels[from], labels[to])) }
   }
 
-  moved
+  merged
 }
 
 // The same question as `has_routes`, where each link comes after all the links that it leads to.
 fn has_one_way_routes(state_count: Size, links: [Step], trips: [Step]) -> Bool {
-  claim if result { reaches_all(links, trips) }
+  proved require are_in_order(links), are_within(links, state_count), are_within(trips, state_count)
+  claim result == reaches_all(links, trips)
 
   by_goal = trips.sorted_by(((_, to)) => to)
   var done: Size = 0
@@ -100,6 +52,11 @@ fn has_one_way_routes(state_count: Size, links: [Step], trips: [Step]) -> Bool {
     first_goal = by_goal[done].1
     goals = goals_reached(state_count, links, first_goal)
     while by_goal.get(done) is some((from, to)) and 0 <= to - first_goal < 64 {
+      prove trips.has((from, to))
+      prove if reaches(links, from, to) { has_bit(goals[from], to - first_goal) } by {
+        no_goal_is_missed(links, first_goal, goals, from, to - first_goal)
+      }
+
       if not has_bit(goals[from], to - first_goal) { return false }
       done += 1
     }
@@ -110,13 +67,16 @@ fn has_one_way_routes(state_count: Size, links: [Step], trips: [Step]) -> Bool {
 
 // Returns a word for each state, whose bit n is set if it can reach the state `first_goal + n`.
 fn goals_reached(state_count: Size, links: [Step], first_goal: Int) -> List<u64> {
-  claim are_goals_reached(links, first_goal, result)
+  proved require are_in_order(links), first_goal >= 0
+  claim result.size == state_count and are_goals_reached(links, first_goal, result)
+  claim reach_themselves(first_goal, result) and are_passed_back(links, result)
 
   var goals = List.filled(state_count, u64(0))
   for bit in 0..min(64, state_count - first_goal) { goals[first_goal + bit] = u64(1) << bit }
 
-  for (from, to) in links {
+  for at, (from, to) in links {
     invariant are_goals_reached(links, first_goal, goals)
+    invariant reach_themselves(first_goal, goals) and are_passed_back(links[..at], goals)
 
     had = goals[from]
     gained = goals[to]

@@ -1,71 +1,67 @@
-// Why `has_routes` never finds a route that isn't there. Nothing here relies on the components, or
-// on the order of the links, so a mistake in those could only make it miss one.
+// Why `has_routes` finds a route exactly if there is one.
 
 part of routes
 
-// ## The searches from the hubs
+// ## Routes between circles
 
-spec fn has_only(edges: Graph, steps: [Step]) -> Bool {
-  every from in 0..edges.node_count {
-    every to in edges.successors(from) { steps.has((from, Int(to))) }
-  }
-}
-
-// Like `reaches`. It also covers the states outside a group, since no backward edge leaves those.
-spec fn leads(edges: Graph, start: Int, end: Int) -> Bool {
-  every group: SpecSet<Int> {
-    every side: Bool {
-      if stays_on(edges, group, side) and group.has(start) == side { group.has(end) == side }
-    }
-  }
-}
-
-spec fn stays_on(edges: Graph, group: SpecSet<Int>, side: Bool) -> Bool {
-  every from in 0..edges.node_count {
-    every to in edges.successors(from) {
-      if group.has(from) == side { group.has(Int(to)) == side }
-    }
-  }
-}
-
-spec fn are_finders(edges: Graph, finders: [Int]) -> Bool {
-  every state, finder in finders { leads(edges, finder, state) }
-}
-
-proof fn leads_on(edges: Graph, start: Int, state: Size, next: u32) {
-  require leads(edges, start, state), state < edges.node_count, edges.successors(state).has(next)
-  claim leads(edges, start, next)
-}
-
-proof fn found_backward(edges: Graph, steps: [Step], hub: Int, state: Int) {
-  require has_only(edges, steps.map(step => (step.1, step.0))), leads(edges, hub, state)
-  claim reaches(steps, state, hub)
-}
-
-// ## Routes between hubs
-
-spec fn is_moved(step: Step, from_hubs: [Int], to_hubs: [Int], link: Step) -> Bool {
-  0 <= step.0 < from_hubs.size
-    and 0 <= step.1 < to_hubs.size
-    and link.0 == from_hubs[step.0]
-    and link.1 == to_hubs[step.1]
-}
-
-spec fn are_moved(steps: [Step], from_hubs: [Int], to_hubs: [Int], links: [Step]) -> Bool {
-  (every link in links {
-    any step in steps { is_moved(step, from_hubs, to_hubs, link) }
-  })
+// Whether `links` are the `steps` that leave their circles, with each end moved to its circle.
+spec fn are_merged(steps: [Step], labels: [Size], links: [Step]) -> Bool {
+  are_within(steps, labels.size)
+    and (every link in links {
+      link.0 != link.1
+        and any step in steps { link.0 == labels[step.0] and link.1 == labels[step.1] }
+    })
     and every step in steps {
-      0 <= step.0 < from_hubs.size
-        and 0 <= step.1 < to_hubs.size
-        and (from_hubs[step.0] == to_hubs[step.1]
-          or links.has((from_hubs[step.0], to_hubs[step.1])))
+      labels[step.0] == labels[step.1] or links.has((Int(labels[step.0]), Int(labels[step.1])))
     }
 }
 
-proof fn routes_of_routes(steps: [Step], links: [Step], trips: [Step]) {
-  require reaches_all(steps, links), reaches_all(links, trips)
-  claim reaches_all(steps, trips)
+proof fn merging_keeps_routes(
+  steps: [Step],
+  circles: Circles,
+  links: [Step],
+  start: Int,
+  end: Int,
+) {
+  require are_circles(steps, circles.labels.size, circles), are_merged(steps, circles.labels, links)
+  require 0 <= start < circles.labels.size, 0 <= end < circles.labels.size
+  claim reaches(steps, start, end) == reaches(links, circles.labels[start], circles.labels[end])
+
+  labels = circles.labels
+  states = range_list(0, labels.size)
+  if reaches(steps, start, end) {
+    // No step leaves the states whose circles can be reached.
+    is_ahead = states.map(state => reaches(links, labels[start], labels[state]))
+    prove every step in steps {
+      if is_ahead[step.0] { is_ahead[step.1] }
+    }
+
+    stays_inside(steps, is_ahead, start, end)
+  }
+
+  if reaches(links, labels[start], labels[end]) {
+    // No link leaves the circles that have a state which can be reached.
+    is_entered = range_list(0, circles.count).map(circle => any state in 0..labels.size {
+      labels[state] == circle and reaches(steps, start, state)
+    })
+
+    prove every step in steps {
+      if is_entered[labels[step.0]] { is_entered[labels[step.1]] }
+    } by {
+      prove reaches(steps, start, step.0)
+      prove reaches(steps, start, step.1)
+    }
+
+    prove reaches(steps, start, start)
+    stays_inside(links, is_entered, labels[start], labels[end])
+  }
+}
+
+// Whether each link leads to a lower number, and they're sorted by where they start.
+spec fn are_in_order(links: [Step]) -> Bool {
+  every at, link in links {
+    link.1 < link.0 and every earlier in links[..at] { earlier.0 <= link.0 }
+  }
 }
 
 // ## The words of goals
@@ -84,4 +80,30 @@ proof fn inherited_bits(links: [Step], first_goal: Int, from: Int, to: Int, had:
   require links.has((from, to))
   require is_true_word(links, first_goal, from, had), is_true_word(links, first_goal, to, gained)
   claim is_true_word(links, first_goal, from, had | gained)
+}
+
+spec fn reach_themselves(first_goal: Int, goals: [u64]) -> Bool {
+  every bit in 0..64 {
+    if 0 <= first_goal + bit < goals.size { has_bit(goals[first_goal + bit], bit) }
+  }
+}
+
+// Whether each link's start has all the goals that its end has.
+spec fn are_passed_back(links: [Step], goals: [u64]) -> Bool {
+  are_within(links, goals.size) and every link in links {
+    every bit in 0..64 {
+      if has_bit(goals[link.1], bit) { has_bit(goals[link.0], bit) }
+    }
+  }
+}
+
+// No link leads from a state that lacks a goal to one that has it, so no route does.
+proof fn no_goal_is_missed(links: [Step], first_goal: Int, goals: [u64], state: Int, bit: Int) {
+  require reach_themselves(first_goal, goals), are_passed_back(links, goals)
+  require 0 <= state < goals.size, 0 <= bit < 64, reaches(links, state, first_goal + bit)
+  claim has_bit(goals[state], bit)
+
+  if not has_bit(goals[state], bit) {
+    stays_inside(links, goals.map(word => not has_bit(word, bit)), state, first_goal + bit)
+  }
 }

@@ -41,7 +41,7 @@ pub proof fn reaches_through(steps: [Step], start: Int, via: Int, end: Int) {
 
 // If no step leaves the states that are flagged, no route does.
 pub proof fn stays_inside(steps: [Step], is_inside: [Bool], start: Int, end: Int) {
-  require is_inside.size <= 1 << 30, are_within(steps, is_inside.size)
+  require is_inside.size <= Int.max_value(), are_within(steps, is_inside.size)
   require every step in steps {
     if is_inside[step.0] { is_inside[step.1] }
   }
