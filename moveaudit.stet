@@ -104,6 +104,6 @@ spec fn is_true_of<State>(graph: move_graph.MoveGraph, found: Report<State>) -> 
     and proposals.has_each_move_once(found.missing_reversals)
     and proposals.lists_uneven_pairs(graph, found.uneven_pairs)
     and proposals.has_each_pair_once(found.uneven_pairs)
-    and (every kind in found.unnecessary_kinds { removal.loses_no_route(graph, [kind]) })
-    and removal.loses_no_route(graph, found.removable_together)
+    and removal.lists_unnecessary(graph, found.unnecessary_kinds)
+    and removal.are_removable_together(graph, found.removable_together)
 }

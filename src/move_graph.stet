@@ -35,7 +35,13 @@ pub data Edge { kind: Size, to: Size?, cost_change: Int, weight: Weight }
 pub data Node { cost: Int, edges: List<Edge>, total_weight: Int }
 
 // An edge's kind is a position in `kinds`, which are in the order that they were first seen.
-pub data MoveGraph { nodes: List<Node>, kinds: List<Text> }
+pub type MoveGraph { pub readonly nodes: List<Node>, pub readonly kinds: List<Text> }
+  claim not has_repeat(@kinds)
+  claim every node in @nodes {
+    every edge in node.edges {
+      edge.kind < @kinds.size and if edge.to is some(to) { to < @nodes.size }
+    }
+  }
 
 pub spec fn MoveGraph.edge(self, from: Int, index: Int) -> Edge? {
   if 0 <= from < @nodes.size and 0 <= index < @nodes[from].edges.size {
@@ -55,9 +61,7 @@ pub fn build<State: Key + Copy + Owned, E>(
   moves: fn(State) -> List<Move<State>> fails E,
 ) -> (MoveGraph, List<StrayMove<State>>) fails Problem | E {
   // The graph holds just what the author's functions say.
-  claim if succeeds {
-    result.0.nodes.size == states.size and not has_repeat(result.0.kinds)
-  }
+  claim if succeeds { result.0.nodes.size == states.size }
 
   claim if succeeds {
     every at, node in result.0.nodes {
@@ -302,7 +306,7 @@ spec fn stands_for<State: Equal>(
     }
 }
 
-spec fn has_repeat<State: Equal>(states: [State]) -> Bool {
+pub spec fn has_repeat<State: Equal>(states: [State]) -> Bool {
   any later in 0..states.size {
     any earlier in 0..later { states[earlier] == states[later] }
   }

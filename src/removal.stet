@@ -1,16 +1,28 @@
 // Finds the kinds of move that a search could do without.
 
-import ./move_graph { Edge, MoveGraph }
+part removal_proof
+
+import ./move_graph { Edge, MoveGraph, has_repeat }
+import ./reach { are_steps_of, can_reach, has_step, keeps_routes, reaches_by_move, same_routes }
 import ./routes
-import ./steps { Step, is_closed, reaches_all }
+import ./steps { Step, reaches, reaches_all }
 
 // The kinds that can each be removed alone. Two of them may stand in for each other, so it isn't
 // always safe to remove them all.
 pub fn unnecessary_kinds(graph: MoveGraph) -> List<Text> {
-  claim every kind in result { loses_no_route(graph, [kind]) }
+  claim lists_unnecessary(graph, result)
 
   var found = List<Text>()
-  for kind in graph.kinds {
+  for at, kind in graph.kinds {
+    invariant not has_repeat(found)
+    invariant every each in found {
+      graph.kinds[..at].has(each) and loses_no_route(graph, [each])
+    }
+
+    invariant every done in graph.kinds[..at] {
+      if loses_no_route(graph, [done]) { found.has(done) }
+    }
+
     if can_remove(graph, [kind]) { found.push(kind) }
   }
 
@@ -20,12 +32,32 @@ pub fn unnecessary_kinds(graph: MoveGraph) -> List<Text> {
 // Some of the `candidates` that can all be removed at once, and to which no other could be added.
 // Given a choice, it keeps the earlier kind, since authors tend to list their basic moves first.
 pub fn removable_together(graph: MoveGraph, candidates: [Text]) -> List<Text> {
-  claim loses_no_route(graph, result)
+  proved require lists_unnecessary(graph, candidates)
+  claim are_removable_together(graph, result)
 
   var removed = List<Text>()
-  for kind in reverse candidates {
-    removed.insert(0, kind)
-    if not can_remove(graph, removed) { removed.remove(0) }
+  prove loses_no_route(graph, removed) by { removing_nothing(graph) }
+  for at, kind in reverse candidates {
+    invariant loses_no_route(graph, removed) and not has_repeat(removed)
+    invariant every each in removed { candidates[at..].has(each) }
+    invariant every done in candidates[at..] {
+      removed.has(done) or not loses_no_route(graph, [done] + removed)
+    }
+
+    tried = [kind] + removed
+    prove every done in candidates {
+      if loses_no_route(graph, [done] + tried) { loses_no_route(graph, [done] + removed) }
+    } by {
+      removing_less(graph, [done] + tried, [done] + removed)
+    }
+
+    if can_remove(graph, tried) { removed = tried }
+  }
+
+  prove every kind in graph.kinds {
+    if loses_no_route(graph, [kind] + removed) { candidates.has(kind) }
+  } by {
+    removing_less(graph, [kind] + removed, [kind])
   }
 
   removed
@@ -33,29 +65,24 @@ pub fn removable_together(graph: MoveGraph, candidates: [Text]) -> List<Text> {
 
 // No route is lost exactly if each move that's removed has a detour by the moves that are left.
 fn can_remove(graph: MoveGraph, kinds: [Text]) -> Bool {
-  claim if result { loses_no_route(graph, kinds) }
+  claim result == loses_no_route(graph, kinds)
 
   (kept, lost) = split_steps(graph, kinds)
-  has_detours = routes.has_routes(graph.nodes.size, kept, lost)
-  prove if has_detours { loses_no_route(graph, kinds) } by {
-    detours_suffice(graph, kinds, kept, lost)
-  }
-
-  has_detours
+  proof detours_decide(graph, kinds, kept, lost)
+  routes.has_routes(graph.nodes.size, kept, lost)
 }
 
 // Returns the steps that other kinds make, and those that these kinds make.
 fn split_steps(graph: MoveGraph, kinds: [Text]) -> (List<Step>, List<Step>) {
-  claim are_left(graph, kinds, result.0)
-    and are_covered(graph, graph.nodes.size, result.0, result.1)
+  claim are_split(graph, kinds, graph.nodes.size, result.0, result.1)
 
   names = Set.of(kinds)
   is_removed = graph.kinds.map(kind => names.has(kind))
   var kept = List<Step>(), lost = List<Step>()
   for from, node in graph.nodes {
     for at, edge in node.edges {
-      invariant are_left(graph, kinds, kept) and are_covered(graph, from, kept, lost)
-      invariant every done in node.edges[..at] { is_covered(from, done, kept, lost) }
+      invariant are_split(graph, kinds, from, kept, lost)
+      invariant every done in node.edges[..at] { is_covered(graph, kinds, from, done, kept, lost) }
 
       to = edge.to else continue
       if is_removed[edge.kind] { lost.push((from, to)) } else { kept.push((from, to)) }
@@ -65,69 +92,32 @@ fn split_steps(graph: MoveGraph, kinds: [Text]) -> (List<Step>, List<Step>) {
   (kept, lost)
 }
 
+// Whether `found` has each kind that can be removed alone, once, and nothing else.
+pub spec fn lists_unnecessary(graph: MoveGraph, found: [Text]) -> Bool {
+  not has_repeat(found)
+    and (every kind in found { graph.kinds.has(kind) and loses_no_route(graph, [kind]) })
+    and every kind in graph.kinds {
+      if loses_no_route(graph, [kind]) { found.has(kind) }
+    }
+}
+
+// Whether these kinds can all be removed at once, and no other could be removed with them.
+pub spec fn are_removable_together(graph: MoveGraph, removed: [Text]) -> Bool {
+  loses_no_route(graph, removed)
+    and not has_repeat(removed)
+    and (every kind in removed { graph.kinds.has(kind) })
+    and every kind in graph.kinds {
+      removed.has(kind) or not loses_no_route(graph, [kind] + removed)
+    }
+}
+
 // Whether every state that could reach another still can, without the `removed` kinds.
-pub spec fn loses_no_route(graph: MoveGraph, removed: [Text]) -> Bool {
+spec fn loses_no_route(graph: MoveGraph, removed: [Text]) -> Bool {
   opaque
 
   every start in 0..graph.nodes.size {
     every end in 0..graph.nodes.size {
-      if can_reach(graph, [], start, end) { can_reach(graph, removed, start, end) }
+      if can_reach(graph, :any_move, start, end) { can_reach(graph, :without(removed), start, end) }
     }
-  }
-}
-
-// Whether some moves lead from `start` to `end`, without the `removed` kinds. That's so exactly if
-// `end` is in every group that has `start` in it and that none of those moves leaves.
-spec fn can_reach(graph: MoveGraph, removed: [Text], start: Int, end: Int) -> Bool {
-  every group: SpecSet<Int> {
-    if has_no_exit(graph, removed, group) and group.has(start) { group.has(end) }
-  }
-}
-
-spec fn has_no_exit(graph: MoveGraph, removed: [Text], group: SpecSet<Int>) -> Bool {
-  every from in 0..graph.nodes.size {
-    every to: Int {
-      if group.has(from) and has_step(graph, removed, from, to) { group.has(to) }
-    }
-  }
-}
-
-spec fn has_step(graph: MoveGraph, removed: [Text], from: Int, to: Int) -> Bool {
-  0 <= from < graph.nodes.size and any edge in graph.nodes[from].edges {
-    edge.to is some(end)
-      and end == to
-      and edge.kind < graph.kinds.size
-      and not removed.has(graph.kinds[edge.kind])
-  }
-}
-
-spec fn are_left(graph: MoveGraph, removed: [Text], steps: [Step]) -> Bool {
-  every step in steps { has_step(graph, removed, step.0, step.1) }
-}
-
-// Whether each move from the first `count` states is in one list or the other.
-spec fn are_covered(graph: MoveGraph, count: Int, kept: [Step], lost: [Step]) -> Bool {
-  every from, node in graph.nodes {
-    every edge in node.edges {
-      if from < count { is_covered(from, edge, kept, lost) }
-    }
-  }
-}
-
-spec fn is_covered(from: Int, edge: Edge, kept: [Step], lost: [Step]) -> Bool {
-  if edge.to is some(to) { kept.has((from, Int(to))) or lost.has((from, Int(to))) }
-}
-
-proof fn detours_suffice(graph: MoveGraph, removed: [Text], kept: [Step], lost: [Step]) {
-  require are_left(graph, removed, kept), are_covered(graph, graph.nodes.size, kept, lost)
-  require reaches_all(kept, lost)
-  claim loses_no_route(graph, removed)
-
-  // If no kept move leaves a group, no detour does, and so no removed move does either.
-  prove every group: SpecSet<Int> {
-    if has_no_exit(graph, removed, group) { has_no_exit(graph, [], group) }
-  } by {
-    prove is_closed(kept, group)
-    prove is_closed(lost, group)
   }
 }

@@ -1,0 +1,77 @@
+// What it means for one state of a move graph to reach another. Only claims use this.
+
+import ./move_graph { MoveGraph }
+import ./steps { Step, is_closed, reaches }
+
+// The moves that a route may take.
+pub spec type Way = any_move | without([Text])
+
+// Whether some moves lead from `start` to `end`, one after another. That's so exactly if `end` is
+// in every group that has `start` in it and that none of those moves leaves.
+pub spec fn can_reach(graph: MoveGraph, way: Way, start: Int, end: Int) -> Bool {
+  opaque
+
+  every group: SpecSet<Int> {
+    if has_no_exit(graph, way, group) and group.has(start) { group.has(end) }
+  }
+}
+
+pub spec fn has_no_exit(graph: MoveGraph, way: Way, group: SpecSet<Int>) -> Bool {
+  every from in 0..graph.nodes.size {
+    every to in 0..graph.nodes.size {
+      if group.has(from) and has_step(graph, way, from, to) { group.has(to) }
+    }
+  }
+}
+
+pub spec fn has_step(graph: MoveGraph, way: Way, from: Int, to: Int) -> Bool {
+  0 <= from < graph.nodes.size and 0 <= to < graph.nodes.size and match way {
+    :any_move => has_move(graph, from, to)
+    :without(kinds) => any edge in graph.nodes[from].edges {
+      edge.to is some(end) and end == to and not kinds.has(graph.kinds[edge.kind])
+    }
+  }
+}
+
+spec fn has_move(graph: MoveGraph, from: Int, to: Int) -> Bool {
+  0 <= from < graph.nodes.size
+    and any edge in graph.nodes[from].edges { edge.to is some(end) and end == to }
+}
+
+// Whether `steps` are just those that `way` allows.
+pub spec fn are_steps_of(graph: MoveGraph, way: Way, steps: [Step]) -> Bool {
+  (every step in steps { has_step(graph, way, step.0, step.1) })
+    and every from in 0..graph.nodes.size {
+      every to in 0..graph.nodes.size {
+        if has_step(graph, way, from, to) { steps.has((from, to)) }
+      }
+    }
+}
+
+pub proof fn same_routes(graph: MoveGraph, way: Way, steps: [Step], start: Int, end: Int) {
+  require are_steps_of(graph, way, steps)
+  claim can_reach(graph, way, start, end) == reaches(steps, start, end)
+
+  prove every group: SpecSet<Int> { has_no_exit(graph, way, group) == is_closed(steps, group) }
+}
+
+pub proof fn reaches_by_move(graph: MoveGraph, way: Way, from: Int, to: Int) {
+  require has_step(graph, way, from, to)
+  claim can_reach(graph, way, from, to)
+}
+
+// A way that has a route for each of another's steps has all of that one's routes.
+pub proof fn keeps_routes(graph: MoveGraph, narrow: Way, wide: Way, start: Int, end: Int) {
+  require every from in 0..graph.nodes.size {
+    every to in 0..graph.nodes.size {
+      if has_step(graph, narrow, from, to) { can_reach(graph, wide, from, to) }
+    }
+  }
+
+  require can_reach(graph, narrow, start, end)
+  claim can_reach(graph, wide, start, end)
+
+  prove every group: SpecSet<Int> {
+    if has_no_exit(graph, wide, group) { has_no_exit(graph, narrow, group) }
+  }
+}
