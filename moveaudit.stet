@@ -77,6 +77,7 @@ pub fn audit<State: Key + Copy + Owned, E>(
   missing_reversals = proposals.missing_reversals(graph, chances)
   uneven_pairs = proposals.uneven_pairs(graph, chances)
   biased_states = bias.biased_states(states.size, uneven_pairs)
+  (unreachable, dead_ends) = landscape.one_way_groups(graph)
   unnecessary = removal.unnecessary_kinds(graph)
   Report {
     states,
@@ -88,8 +89,8 @@ pub fn audit<State: Key + Copy + Owned, E>(
     uneven_pairs,
     biased_states,
     islands: landscape.islands(graph),
-    unreachable: landscape.unreachable(graph),
-    dead_ends: landscape.dead_ends(graph),
+    unreachable,
+    dead_ends,
     traps: landscape.traps(graph),
     unnecessary_kinds: unnecessary,
     removable_together: removal.removable_together(graph, unnecessary),
@@ -104,6 +105,11 @@ spec fn is_true_of<State>(graph: move_graph.MoveGraph, found: Report<State>) -> 
     and proposals.has_each_move_once(found.missing_reversals)
     and proposals.lists_uneven_pairs(graph, found.uneven_pairs)
     and proposals.has_each_pair_once(found.uneven_pairs)
+    and landscape.is_best_cost(graph, found.best_cost)
+    and landscape.lists_islands(graph, found.islands)
+    and landscape.lists_unreachable(graph, found.unreachable)
+    and landscape.lists_dead_ends(graph, found.dead_ends)
+    and landscape.lists_traps(graph, found.traps)
     and removal.lists_unnecessary(graph, found.unnecessary_kinds)
     and removal.are_removable_together(graph, found.removable_together)
 }

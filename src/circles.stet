@@ -7,7 +7,9 @@ part circles_proof
 
 import graph { Graph }
 
-import ./steps { Step, are_within, reaches, reaches_by_step, reaches_itself, reaches_through }
+import ./steps {
+  Step, are_within, reaches, reaches_by_step, reaches_itself, reaches_through, stays_inside,
+}
 
 // `labels` has each state's circle. A circle is numbered after all the others that it leads to.
 pub data Circles { count: Size, labels: List<Size> }
@@ -22,6 +24,15 @@ pub spec fn are_circles(steps: [Step], state_count: Int, circles: Circles) -> Bo
         if circles.labels[a] == circles.labels[b] { reaches(steps, a, b) }
       }
     }
+}
+
+// Since no step leads to a higher label, two states that reach each other have the same one.
+pub proof fn labels_never_rise(steps: [Step], circles: Circles, start: Int, end: Int) {
+  require are_circles(steps, circles.labels.size, circles), 0 <= start < circles.labels.size
+  require reaches(steps, start, end)
+  claim 0 <= end < circles.labels.size and circles.labels[end] <= circles.labels[start]
+
+  stays_inside(steps, circles.labels.map(label => label <= circles.labels[start]), start, end)
 }
 
 pub fn circles_of(state_count: Size, steps: [Step]) -> Circles {

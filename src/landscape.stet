@@ -1,86 +1,276 @@
 // Finds the groups of states that a search can't get into or out of.
 
-import graph { Graph }
+part landscape_proof
 
+import ./circles { Circles, are_circles, circles_of, labels_never_rise }
 import ./move_graph { MoveGraph }
+import ./reach {
+  Way, are_mutual, are_steps_of, can_enter, can_leave, can_reach, has_step, same_routes,
+}
+import ./steps { Step, reaches, reaches_by_step, reaches_through, stays_inside }
 
 // Some states, in ascending order, and the lowest of their costs.
 pub data Group { states: List<Size>, best_cost: Int }
 
 // The groups that have no move between them in either direction.
 pub fn islands(moves: MoveGraph) -> List<Group> {
-  groups_of(moves, all_steps(moves).connected_components().to_lists())
+  claim lists_islands(moves, result)
+
+  var steps = all_steps(moves)
+  spec forward = steps
+  for at in 0..steps.size {
+    invariant steps == forward + forward[..at].map(step => (step.1, step.0))
+
+    (from, to) = steps[at]
+    steps.push((to, from))
+  }
+
+  prove are_steps_of(moves, :either_direction, steps)
+  circles = circles_of(moves.nodes.size, steps)
+  proof labels_are_true(moves, :either_direction, steps, circles)
+  groups_of(moves, circles, List.filled(moves.nodes.size, true), proof_only(:either_direction))
 }
 
-// The groups that a search can leave, but is only ever in if it starts there.
-pub fn unreachable(moves: MoveGraph) -> List<Group> {
-  groups_where(moves, all_steps(moves), doors => doors.has_exit and not doors.has_entry)
-}
+// Returns the groups that a search can leave, but is only ever in if it starts there, and then
+// those that it can enter, but never leave.
+pub fn one_way_groups(moves: MoveGraph) -> (List<Group>, List<Group>) {
+  claim lists_unreachable(moves, result.0) and lists_dead_ends(moves, result.1)
 
-// The groups that a search can enter, but never leave.
-pub fn dead_ends(moves: MoveGraph) -> List<Group> {
-  groups_where(moves, all_steps(moves), doors => doors.has_entry and not doors.has_exit)
+  (circles, doors) = survey(moves, all_steps(moves), proof_only(:any_move))
+  is_unreachable = doors.map(each => each.has_exit and not each.has_entry)
+  is_dead_end = doors.map(each => each.has_entry and not each.has_exit)
+  (
+    groups_of(moves, circles, is_unreachable, proof_only(:any_move)),
+    groups_of(moves, circles, is_dead_end, proof_only(:any_move)),
+  )
 }
 
 // The groups of equal cost that a search can't leave without going uphill, apart from those that
 // have the best cost of all. A plateau that leads down somewhere isn't a trap.
 pub fn traps(moves: MoveGraph) -> List<Group> {
+  claim lists_traps(moves, result)
+
   best = best_cost(moves)
-  never_uphill = steps_where(moves, (before, after) => after <= before)
-  groups_where(moves, never_uphill, doors => not doors.has_exit)
-    .filter(group => group.best_cost > best)
+  steps = steps_where(moves, may_climb: false)
+  (circles, doors) = survey(moves, steps, proof_only(:never_uphill))
+  is_trapped = List.filled_by(
+    doors.size,
+    state => not doors[state].has_exit and moves.nodes[state].cost > best,
+  )
+  prove every a in 0..moves.nodes.size {
+    every b in 0..moves.nodes.size {
+      if can_reach(moves, :never_uphill, a, b) { moves.nodes[b].cost <= moves.nodes[a].cost }
+    }
+  } by {
+    costs_never_rise(moves, a, b)
+  }
+
+  groups_of(moves, circles, is_trapped, proof_only(:never_uphill))
 }
 
 pub fn best_cost(moves: MoveGraph) -> Int {
+  claim is_best_cost(moves, result)
+
   moves.nodes.map(node => node.cost).min() else panic("an audit has at least one state")
 }
 
-fn all_steps(moves: MoveGraph) -> Graph { steps_where(moves, (_, _) => true) }
+fn all_steps(moves: MoveGraph) -> List<Step> { steps_where(moves, may_climb: true) }
 
-// The graph of the moves that pass `keep`, which is given the costs before and after.
-fn steps_where(moves: MoveGraph, keep: fn(Int, Int) -> Bool) -> Graph {
-  Graph.of(moves.nodes, (edit steps, node) => {
-    for edge in node.edges {
-      if edge.to is some(to) and keep(node.cost, moves.nodes[to].cost) { steps.add(to) }
-    }
-  })
-}
+fn steps_where(moves: MoveGraph, may_climb: Bool) -> List<Step> {
+  spec way = if may_climb { Way.any_move } else { Way.never_uphill }
+  claim are_steps_of(moves, way, result)
 
-// Whether any step leads into a group from outside it, and whether any leads out.
-data Doors { has_entry: Bool = false, has_exit: Bool = false }
+  var steps = List<Step>()
+  for from, node in moves.nodes {
+    invariant every step in steps { has_step(moves, way, step.0, step.1) }
+    invariant has_steps_before(moves, way, steps, from)
 
-// Splits the states into the largest groups whose members can all reach each other by `steps`, and
-// returns those that pass `keep`.
-fn groups_where(moves: MoveGraph, steps: Graph, keep: fn(Doors) -> Bool) -> List<Group> {
-  components = steps.strongly_connected_components()
-  var doors = List.filled(components.count, Doors {})
-  for from, source in components.labels {
-    for to in steps.successors(from) {
-      target = components.labels[to]
-      if source != target {
-        doors[source].has_exit = true
-        doors[target].has_entry = true
+    for at, edge in node.edges {
+      invariant every step in steps { has_step(moves, way, step.0, step.1) }
+      invariant has_steps_before(moves, way, steps, from)
+      invariant every done in node.edges[..at] {
+        if done.to is some(to) and has_step(moves, way, from, to) { steps.has((from, Int(to))) }
+      }
+
+      if edge.to is some(to) and (may_climb or moves.nodes[to].cost <= node.cost) {
+        steps.push((from, to))
       }
     }
   }
 
-  var kept = List<List<Int>>()
-  for component, members in components.to_lists() {
-    if keep(doors[component]) { kept.push(members) }
-  }
-
-  groups_of(moves, kept)
+  steps
 }
 
-// Returns the groups in the order of their first states.
-fn groups_of(moves: MoveGraph, members: [List<Int>]) -> List<Group> {
-  var groups = members.map(states => group_of(moves, states))
-  groups.sort_by(group => group.states[0])
+// Whether any step leads into a circle from outside it, and whether any leads out.
+data Doors { has_entry: Bool = false, has_exit: Bool = false }
+
+// Returns the circles that `steps` make, and for each state the doors of its circle.
+fn survey(moves: MoveGraph, steps: [Step], way: ProofOnly<Way>) -> (Circles, List<Doors>) {
+  proved require are_steps_of(moves, way, steps)
+  claim are_labels(moves, way, result.0) and result.1.size == moves.nodes.size
+  claim every state, doors in result.1 {
+    doors.has_entry == can_enter(moves, way, state)
+      and doors.has_exit == can_leave(moves, way, state)
+  }
+
+  claim every a in 0..moves.nodes.size {
+    every b in 0..moves.nodes.size {
+      if result.0.labels[a] == result.0.labels[b] { result.1[a] == result.1[b] }
+    }
+  }
+
+  circles = circles_of(moves.nodes.size, steps)
+  var doors = List.filled(circles.count, Doors {})
+  for at, (from, to) in steps {
+    invariant doors.size == circles.count
+    invariant every circle, each in doors {
+      each.has_exit == has_exit(steps[..at], circles.labels, circle)
+        and each.has_entry == has_entry(steps[..at], circles.labels, circle)
+    }
+
+    (source, target) = (circles.labels[from], circles.labels[to])
+    if source != target {
+      doors[source].has_exit = true
+      doors[target].has_entry = true
+    }
+  }
+
+  proof labels_are_true(moves, way, steps, circles)
+  prove every state, label in circles.labels {
+    has_exit(steps, circles.labels, label) == can_leave(moves, way, state)
+      and has_entry(steps, circles.labels, label) == can_enter(moves, way, state)
+  } by {
+    exits_are_true(moves, way, steps, circles, state)
+    entries_are_true(moves, way, steps, circles, state)
+  }
+
+  (circles, circles.labels.map(label => doors[label]))
+}
+
+// Gathers the states that are wanted into their circles, in the order of those circles' first
+// states.
+fn groups_of(
+  moves: MoveGraph,
+  circles: Circles,
+  is_wanted: [Bool],
+  way: ProofOnly<Way>,
+) -> List<Group> {
+  proved require are_labels(moves, way, circles), is_wanted.size == moves.nodes.size
+  proved require every a in 0..is_wanted.size {
+    every b in 0..is_wanted.size {
+      if circles.labels[a] == circles.labels[b] { is_wanted[a] == is_wanted[b] }
+    }
+  }
+
+  claim are_groups(moves, way, result)
+  claim every state in 0..moves.nodes.size { is_listed(result, state) == is_wanted[state] }
+
+  members = members_of(circles, is_wanted)
+  var groups = List<Group>()
+  for state, label in circles.labels {
+    invariant are_groups(moves, way, groups) and every group in groups { group.states[0] < state }
+    invariant every other in 0..moves.nodes.size {
+      is_listed(groups, other) == (is_wanted[other] and members[circles.labels[other]][0] < state)
+    }
+
+    if is_wanted[state] and members[label][0] == state {
+      group = group_of(moves, members[label])
+      prove is_group(moves, way, group)
+      groups.push(group)
+    }
+  }
+
   groups
 }
 
-fn group_of(moves: MoveGraph, members: [Int]) -> Group {
-  states = members.sorted().map(state => Size(state))
+// Each circle's states that are wanted.
+fn members_of(circles: Circles, is_wanted: [Bool]) -> List<List<Size>> {
+  proved require is_wanted.size == circles.labels.size
+  claim result.size == circles.count
+    and are_members(circles.labels, is_wanted, result, is_wanted.size)
+
+  var members = List.filled(circles.count, List<Size>())
+  for state, label in circles.labels {
+    invariant members.size == circles.count
+      and are_members(circles.labels, is_wanted, members, state)
+
+    if is_wanted[state] { members[label].push(state) }
+  }
+
+  members
+}
+
+fn group_of(moves: MoveGraph, states: [Size]) -> Group {
+  claim result.states == states and has_best_cost(moves, result)
+
   lowest = states.map(state => moves.nodes[state].cost).min() else panic("no group is empty")
   Group { states, best_cost: lowest }
+}
+
+pub spec fn lists_islands(moves: MoveGraph, found: [Group]) -> Bool {
+  are_groups(moves, :either_direction, found)
+    and every state in 0..moves.nodes.size { is_listed(found, state) }
+}
+
+pub spec fn lists_unreachable(moves: MoveGraph, found: [Group]) -> Bool {
+  are_groups(moves, :any_move, found) and every state in 0..moves.nodes.size {
+    is_listed(found, state)
+      == (can_leave(moves, :any_move, state) and not can_enter(moves, :any_move, state))
+  }
+}
+
+pub spec fn lists_dead_ends(moves: MoveGraph, found: [Group]) -> Bool {
+  are_groups(moves, :any_move, found) and every state in 0..moves.nodes.size {
+    is_listed(found, state)
+      == (can_enter(moves, :any_move, state) and not can_leave(moves, :any_move, state))
+  }
+}
+
+pub spec fn lists_traps(moves: MoveGraph, found: [Group]) -> Bool {
+  are_groups(moves, :never_uphill, found) and every state, node in moves.nodes {
+    is_listed(found, state)
+      == (not can_leave(moves, :never_uphill, state) and not is_best_cost(moves, node.cost))
+  }
+}
+
+pub spec fn is_best_cost(moves: MoveGraph, cost: Int) -> Bool {
+  (any node in moves.nodes { node.cost == cost })
+    and every node in moves.nodes { node.cost >= cost }
+}
+
+pub spec fn is_listed(groups: [Group], state: Int) -> Bool {
+  any group in groups { has_state(group.states, state) }
+}
+
+spec fn has_state(states: [Size], state: Int) -> Bool {
+  any member in states { member == state }
+}
+
+// Whether these are different circles, in the order of their first states.
+spec fn are_groups(moves: MoveGraph, way: Way, groups: [Group]) -> Bool {
+  (every group in groups { is_group(moves, way, group) }) and every later in 0..groups.size {
+    every earlier in 0..later { groups[earlier].states[0] < groups[later].states[0] }
+  }
+}
+
+// Whether a group has just the states that its first one reaches and is reached from.
+spec fn is_group(moves: MoveGraph, way: Way, group: Group) -> Bool {
+  group.states.size > 0
+    and is_ascending(group.states)
+    and has_best_cost(moves, group)
+    and every state in 0..moves.nodes.size {
+      has_state(group.states, state) == are_mutual(moves, way, group.states[0], state)
+    }
+}
+
+spec fn is_ascending(states: [Size]) -> Bool {
+  every later in 0..states.size {
+    every earlier in 0..later { states[earlier] < states[later] }
+  }
+}
+
+spec fn has_best_cost(moves: MoveGraph, group: Group) -> Bool {
+  (every state in group.states {
+    state < moves.nodes.size and moves.nodes[state].cost >= group.best_cost
+  }) and any state in group.states { moves.nodes[state].cost == group.best_cost }
 }

@@ -1,0 +1,149 @@
+// Why the circles' labels and doors say what can be reached.
+
+part of landscape
+
+spec fn has_steps_before(moves: MoveGraph, way: Way, steps: [Step], end: Int) -> Bool {
+  every from in 0..end {
+    every to in 0..moves.nodes.size {
+      if has_step(moves, way, from, to) { steps.has((from, to)) }
+    }
+  }
+}
+
+// Whether two states have the same label exactly if they reach each other.
+spec fn are_labels(moves: MoveGraph, way: Way, circles: Circles) -> Bool {
+  circles.labels.size == moves.nodes.size
+    and (every label in circles.labels { label < circles.count })
+    and every a in 0..moves.nodes.size {
+      every b in 0..moves.nodes.size {
+        (circles.labels[a] == circles.labels[b]) == are_mutual(moves, way, a, b)
+      }
+    }
+}
+
+proof fn labels_are_true(moves: MoveGraph, way: Way, steps: [Step], circles: Circles) {
+  require are_steps_of(moves, way, steps), are_circles(steps, moves.nodes.size, circles)
+  claim are_labels(moves, way, circles)
+
+  prove every a in 0..moves.nodes.size {
+    every b in 0..moves.nodes.size {
+      (circles.labels[a] == circles.labels[b]) == are_mutual(moves, way, a, b)
+    }
+  } by {
+    same_routes(moves, way, steps, a, b)
+    same_routes(moves, way, steps, b, a)
+    if reaches(steps, a, b) { labels_never_rise(steps, circles, a, b) }
+    if reaches(steps, b, a) { labels_never_rise(steps, circles, b, a) }
+  }
+}
+
+spec fn has_exit(steps: [Step], labels: [Size], circle: Int) -> Bool {
+  any step in steps {
+    is_in(labels, step.0, circle) and not is_in(labels, step.1, circle)
+  }
+}
+
+spec fn has_entry(steps: [Step], labels: [Size], circle: Int) -> Bool {
+  any step in steps {
+    is_in(labels, step.1, circle) and not is_in(labels, step.0, circle)
+  }
+}
+
+spec fn is_in(labels: [Size], state: Int, circle: Int) -> Bool {
+  0 <= state < labels.size and labels[state] == circle
+}
+
+proof fn exits_are_true(moves: MoveGraph, way: Way, steps: [Step], circles: Circles, state: Int) {
+  require are_steps_of(moves, way, steps),
+    are_circles(steps, moves.nodes.size, circles),
+    0 <= state < moves.nodes.size
+  claim has_exit(steps, circles.labels, circles.labels[state]) == can_leave(moves, way, state)
+
+  labels = circles.labels
+  prove every other in 0..labels.size {
+    can_reach(moves, way, state, other) == reaches(steps, state, other)
+      and can_reach(moves, way, other, state) == reaches(steps, other, state)
+  } by {
+    same_routes(moves, way, steps, state, other)
+    same_routes(moves, way, steps, other, state)
+  }
+
+  if steps.first_where(
+    step => is_in(labels, step.0, labels[state]) and not is_in(labels, step.1, labels[state])
+  ) is some(exit) {
+    reaches_by_step(steps, exit.0, exit.1)
+    reaches_through(steps, state, exit.0, exit.1)
+    if reaches(steps, exit.1, state) { labels_never_rise(steps, circles, exit.1, state) }
+    prove can_leave(moves, way, state)
+  } else {
+    prove every other in 0..labels.size {
+      if reaches(steps, state, other) { labels[other] == labels[state] }
+    } by {
+      stays_inside(steps, labels.map(label => label == labels[state]), state, other)
+    }
+  }
+}
+
+proof fn entries_are_true(moves: MoveGraph, way: Way, steps: [Step], circles: Circles, state: Int) {
+  require are_steps_of(moves, way, steps),
+    are_circles(steps, moves.nodes.size, circles),
+    0 <= state < moves.nodes.size
+  claim has_entry(steps, circles.labels, circles.labels[state]) == can_enter(moves, way, state)
+
+  labels = circles.labels
+  prove every other in 0..labels.size {
+    can_reach(moves, way, state, other) == reaches(steps, state, other)
+      and can_reach(moves, way, other, state) == reaches(steps, other, state)
+  } by {
+    same_routes(moves, way, steps, state, other)
+    same_routes(moves, way, steps, other, state)
+  }
+
+  if steps.first_where(
+    step => is_in(labels, step.1, labels[state]) and not is_in(labels, step.0, labels[state])
+  ) is some(entry) {
+    reaches_by_step(steps, entry.0, entry.1)
+    reaches_through(steps, entry.0, entry.1, state)
+    if reaches(steps, state, entry.0) { labels_never_rise(steps, circles, state, entry.0) }
+    prove can_enter(moves, way, state)
+  } else {
+    prove every other in 0..labels.size {
+      if labels[other] != labels[state] { not reaches(steps, other, state) }
+    } by {
+      if reaches(steps, other, state) {
+        stays_inside(steps, labels.map(label => label != labels[state]), other, state)
+      }
+    }
+  }
+}
+
+proof fn costs_never_rise(moves: MoveGraph, start: Int, end: Int) {
+  require 0 <= start < moves.nodes.size,
+    0 <= end < moves.nodes.size,
+    can_reach(moves, :never_uphill, start, end)
+  claim moves.nodes[end].cost <= moves.nodes[start].cost
+
+  reach.stays_among(
+    moves,
+    :never_uphill,
+    moves.nodes.map(node => node.cost <= moves.nodes[start].cost),
+    start,
+    end,
+  )
+}
+
+// Whether each circle's list has just its wanted states, among the first `count`.
+spec fn are_members(labels: [Size], is_wanted: [Bool], members: [List<Size>], count: Int) -> Bool {
+  count <= labels.size
+    and count <= is_wanted.size
+    and (every circle, states in members {
+      is_ascending(states) and every state in states {
+        state < count and labels[state] == circle and is_wanted[state]
+      }
+    })
+    and every state in 0..count {
+      if is_wanted[state] {
+        labels[state] < members.size and has_state(members[labels[state]], state)
+      }
+    }
+}
