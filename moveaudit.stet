@@ -6,6 +6,7 @@ pub module
 import ./src/bias
 import ./src/costs
 import ./src/fraction
+import ./src/harm
 import ./src/kinds
 import ./src/landscape
 import ./src/move_graph
@@ -68,7 +69,16 @@ pub fn audit<State: Key + Copy + Owned, E>(
 
   // `build` claims that its graph holds just what the author's functions say.
   claim if succeeds and move_graph.build(states, cost, moves) returns (graph, _) {
-    is_true_of(graph, result)
+    result.states == states and is_true_of(graph, result) and can_be_trusted(graph, result)
+  }
+
+  // An audit is never clean if a move leads outside the states.
+  claim if succeeds and result.is_clean() {
+    every state in states {
+      if moves(state) returns offered {
+        offered.all(move => move.weight == 0 or states.has(move.to))
+      }
+    }
   }
 
   (graph, stray_moves) = move_graph.build(states, cost, moves)
@@ -78,7 +88,12 @@ pub fn audit<State: Key + Copy + Owned, E>(
   uneven_pairs = proposals.uneven_pairs(graph, chances)
   biased_states = bias.biased_states(states.size, uneven_pairs)
   (unreachable, dead_ends) = landscape.one_way_groups(graph)
+  islands = landscape.islands(graph)
+  traps = landscape.traps(graph)
   unnecessary = removal.unnecessary_kinds(graph)
+  proof harm.no_findings(graph, wrong_costs, missing_reversals, uneven_pairs)
+  proof harm.one_island_without_dead_ends(graph, islands, dead_ends)
+  proof harm.traps_can_be_trusted(graph, traps)
   Report {
     states,
     best_cost: landscape.best_cost(graph),
@@ -88,10 +103,10 @@ pub fn audit<State: Key + Copy + Owned, E>(
     missing_reversals,
     uneven_pairs,
     biased_states,
-    islands: landscape.islands(graph),
+    islands,
     unreachable,
     dead_ends,
-    traps: landscape.traps(graph),
+    traps,
     unnecessary_kinds: unnecessary,
     removable_together: removal.removable_together(graph, unnecessary),
   }
@@ -112,4 +127,13 @@ spec fn is_true_of<State>(graph: move_graph.MoveGraph, found: Report<State>) -> 
     and landscape.lists_traps(graph, found.traps)
     and removal.lists_unnecessary(graph, found.unnecessary_kinds)
     and removal.are_removable_together(graph, found.removable_together)
+}
+
+// The verdicts and the traps mean what a user takes them to mean.
+spec fn can_be_trusted<State>(graph: move_graph.MoveGraph, found: Report<State>) -> Bool {
+  has_no_fault = found.stray_moves.is_empty() and harm.has_sound_moves(graph)
+  found.is_connected() == harm.is_connected(graph)
+    and found.is_clean() == (has_no_fault and harm.is_connected(graph))
+    and (every trap in found.traps { harm.is_real_trap(graph, trap) })
+    and harm.misses_no_trap(graph, found.traps)
 }

@@ -242,7 +242,7 @@ pub spec fn is_listed(groups: [Group], state: Int) -> Bool {
   any group in groups { has_state(group.states, state) }
 }
 
-spec fn has_state(states: [Size], state: Int) -> Bool {
+pub spec fn has_state(states: [Size], state: Int) -> Bool {
   any member in states { member == state }
 }
 

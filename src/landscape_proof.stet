@@ -117,7 +117,7 @@ proof fn entries_are_true(moves: MoveGraph, way: Way, steps: [Step], circles: Ci
   }
 }
 
-proof fn costs_never_rise(moves: MoveGraph, start: Int, end: Int) {
+pub proof fn costs_never_rise(moves: MoveGraph, start: Int, end: Int) {
   require 0 <= start < moves.nodes.size,
     0 <= end < moves.nodes.size,
     can_reach(moves, :never_uphill, start, end)

@@ -1,4 +1,4 @@
-import moveaudit { Group }
+import moveaudit { Group, Move }
 import ./larger { Larger }
 import ./searches { Drawn, Search }
 
@@ -104,6 +104,15 @@ test "a plateau that leads down isn't a trap" {
 test "states that tie for the best cost aren't traps" {
   report = line_of([-1, 4, -1]).report()
   expect report.best_cost == -1 and report.traps.is_empty()
+}
+
+test "traps go by the full costs, however far apart, and not by the claimed changes" {
+  var search = Search([Int.min_value() + 1, Int.max_value(), Int.min_value()])
+  for (from, to) in [(0, 1), (1, 0), (1, 2), (2, 1)] {
+    search.moves[from].push(Move { kind: "step", to, cost_change: -1 })
+  }
+
+  expect search.report().traps == [Group { states: [0], best_cost: Int.min_value() + 1 }]
 }
 
 test "a state that has no moves is a trap if there's a better one" {
