@@ -36,7 +36,7 @@ pub data Node { cost: Int, edges: List<Edge>, total_weight: Int }
 
 // An edge's kind is a position in `kinds`, which are in the order that they were first seen.
 pub type MoveGraph { pub readonly nodes: List<Node>, pub readonly kinds: List<Text> }
-  claim not has_repeat(@kinds)
+  claim not has_repeat(@kinds) and are_all_used(@kinds.size, @nodes)
   claim every node in @nodes {
     every edge in node.edges {
       edge.kind < @kinds.size and if edge.to is some(to) { to < @nodes.size }
@@ -100,7 +100,7 @@ pub fn build<State: Key + Copy + Owned, E>(
   positions = positions_of(states)
   var nodes = List<Node>(), kinds = Set<Text>(), strays = List<StrayMove<State>>()
   for from, state in states {
-    invariant nodes.size == from
+    invariant nodes.size == from and are_all_used(kinds.size, nodes)
     invariant every at, node in nodes {
       node.cost == cost(states[at]) and mirrors(node, moves(states[at]), states, kinds.keys())
     }
@@ -194,11 +194,13 @@ fn edges_of<State: Key>(
 ) -> List<Edge> {
   claim (old kinds).keys().is_prefix_of(kinds.keys()) and result.size == moves.size
   claim every index, edge in result { is_looked_up(edge, moves[index], positions, kinds.keys()) }
+  claim every kind in old kinds.size..kinds.size { has_kind(result, kind) }
 
   var edges = List<Edge>()
   edges.reserve(moves.size)
   for at, move in moves {
     invariant (old kinds).keys().is_prefix_of(kinds.keys()) and edges.size == at
+    invariant every kind in old kinds.size..kinds.size { has_kind(edges, kind) }
 
     kinds.add(move.kind)
     kind = kinds.position(move.kind) else panic("it was just added")
@@ -273,6 +275,17 @@ pub spec fn has_bad_weights<State>(moves: [Move<State>], from: Int, problem: Pro
     :too_much_weight(at) => at == from and moves.sum(move => max(move.weight, 0)) > Int.max_value()
     else => false
   }
+}
+
+// Whether each of the first `count` kinds is some move's.
+spec fn are_all_used(count: Int, nodes: [Node]) -> Bool {
+  every kind in 0..count {
+    any node in nodes { has_kind(node.edges, kind) }
+  }
+}
+
+spec fn has_kind(edges: [Edge], kind: Int) -> Bool {
+  any edge in edges { edge.kind == kind }
 }
 
 // Whether a node has an edge for each of these moves, which says the same as the move.
