@@ -31,6 +31,25 @@ test "a bias is found when its denominator is too large for any fixed size" {
   expect search.report().biased_states.map(biased => biased.is_favored) == [true, false, false]
 }
 
+test "a gain that's too small for any float is still a gain" {
+  // State 0 sends 10/16 of its walker to state 1. It gets that back from the others, along with the
+  // twentieth difference of 1/x at 2^58, which is about 2^-1157.
+  var search = Search(List.filled(23, 0)), binomial = 1
+  search.one_way("go", 0, 1, weight: 10)
+  search.one_way("stay", 0, 0, weight: 6)
+  for k in 0..=20 {
+    x = (1 << 58) + k
+    weight = if k % 2 == 0 { 16 * binomial } else { x - 16 * binomial }
+    search.one_way("go", k + 2, 0, weight)
+    search.one_way("stay", k + 2, k + 2, weight: 16 * x - weight)
+    binomial = binomial * (20 - k) / (k + 1)
+  }
+
+  report = search.report()
+  expect report.biased_states[0] == BiasedState { state: 0, is_favored: true, gain: 0.0 }
+  expect report.describe(state => "s{state}", examples: 23).contains("s0 gains under 0.1%")
+}
+
 fn expect_plain_bias(search: Search) {
   states = search.states()
 

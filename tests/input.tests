@@ -30,9 +30,10 @@ test "a state's weights may add up to the largest Int, and no more" {
 
 test "a refusal says which state is at fault" {
   expect "{Problem.no_states}" == "there are no states to audit"
-  for problem in [Problem.repeated_state(7), :negative_weight(7), :too_much_weight(7)] {
-    expect "{problem}".contains("state 7 ")
-  }
+  expect "{Problem.repeated_state(7)}" == "state 7 is the same as an earlier one"
+  expect "{Problem.negative_weight(7)}" == "a move from state 7 has a negative weight"
+  expect "{Problem.too_much_weight(7)}"
+    == "the weights from state 7 add up to more than an Int can hold"
 }
 
 test "a move to an invalid state is reported, unless it's never proposed" {

@@ -32,6 +32,18 @@ test "a kind that's even by itself isn't blamed for another's bias" {
   ]
 }
 
+test "a kind is blamed exactly, though the weights' products don't fit in an Int" {
+  // Both totals are 2^62. "swap" is even, and "shift" is off by a multiple of 2^64 over 2^124.
+  var search = Search([0, 0])
+  for (from, shift) in [(0, 4), (1, 8)] {
+    search.one_way("swap", from, 1 - from, weight: 1 << 61)
+    search.one_way("shift", from, 1 - from, weight: shift)
+    search.one_way("stay", from, from, weight: (1 << 61) - shift)
+  }
+
+  expect search.report().faulty_kinds() == ["shift"]
+}
+
 // Whether the moves that pass `keep` are as likely to go from `a` to `b` as back.
 fn is_even(search: Search, a: Int, b: Int, keep: fn(Move<Int>) -> Bool) -> Bool {
   there = search.moves[a].filter(move => move.to == b and keep(move)).sum(move => move.weight)
@@ -65,7 +77,11 @@ fn plain_summary(search: Search, name: Text) -> KindSummary {
 
 fn expect_plain_verdict(search: Search) {
   report = search.report()
-  expect report.kinds == search.kinds().map(name => plain_summary(search, name))
+  summaries = search.kinds().map(name => plain_summary(search, name))
+  expect report.kinds == summaries
+
+  faulty = summaries.filter(kind => kind != KindSummary { name: kind.name, moves: kind.moves })
+  expect report.faulty_kinds() == faulty.map(kind => kind.name)
 
   is_connected = search.reach((_, _) => true).all(row => not row.has(false))
   expect report.is_connected() == is_connected
