@@ -110,8 +110,8 @@ pub fn build<State: Key + Copy + Owned, E>(
 
     offered = moves(state)
     total_weight = total_weight_of(offered, from)
+    spec known = kinds.size
     edges = edges_of(offered, positions, edit kinds)
-    spec before = strays
     add_strays(edit strays, from, offered, edges)
     prove lists_strays(strays, from, offered, states)
     prove every at in 0..from { lists_strays(strays, at, moves(states[at]), states) }
@@ -119,6 +119,10 @@ pub fn build<State: Key + Copy + Owned, E>(
     prove mirrors(node, offered, states, kinds.keys())
 
     prove every at, earlier in nodes { mirrors(earlier, moves(states[at]), states, kinds.keys()) }
+
+    prove are_all_used(kinds.size, nodes + [node]) by {
+      uses_new_kinds(nodes, node, known, kinds.size)
+    }
 
     nodes.push(node)
   }
@@ -279,6 +283,8 @@ pub spec fn has_bad_weights<State>(moves: [Move<State>], from: Int, problem: Pro
 
 // Whether each of the first `count` kinds is some move's.
 spec fn are_all_used(count: Int, nodes: [Node]) -> Bool {
+  opaque
+
   every kind in 0..count {
     any node in nodes { has_kind(node.edges, kind) }
   }
@@ -286,6 +292,11 @@ spec fn are_all_used(count: Int, nodes: [Node]) -> Bool {
 
 spec fn has_kind(edges: [Edge], kind: Int) -> Bool {
   any edge in edges { edge.kind == kind }
+}
+
+proof fn uses_new_kinds(nodes: [Node], node: Node, known: Int, count: Int) {
+  require are_all_used(known, nodes), every kind in known..count { has_kind(node.edges, kind) }
+  claim are_all_used(count, nodes + [node])
 }
 
 // Whether a node has an edge for each of these moves, which says the same as the move.

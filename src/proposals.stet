@@ -59,14 +59,23 @@ pub fn missing_reversals(graph: MoveGraph, proposals: [Proposal]) -> List<Missin
 
   var found = List<MissingReversal>()
   for from, node in graph.nodes {
+    invariant every move in found { is_true_reversal(graph, move) }
+    invariant has_moves_before(graph, found, from)
     invariant has_each_move_once(found) and every move in found { move.from < from }
 
     for index, edge in node.edges {
+      invariant every move in found { is_true_reversal(graph, move) }
+      invariant has_moves_before(graph, found, from)
+      invariant every done in 0..index {
+        if is_one_way(graph, from, done) { has_move(found, from, done) }
+      }
+
       invariant has_each_move_once(found)
       invariant every move in found {
         move.from < from or (move.from == from and move.index < index)
       }
 
+      proof finds_the_way_back(graph, proposals, from, index)
       if edge.to is some(to) and not proposals[to].weights.has(from) {
         found.push(MissingReversal { kind: graph.kinds[edge.kind], from, index, to })
       }
@@ -143,9 +152,14 @@ pub spec fn are_proposals_of(graph: MoveGraph, proposals: [Proposal]) -> Bool {
 
 // Whether `found` has every move that can't be undone, and no other.
 pub spec fn lists_missing_reversals(graph: MoveGraph, found: [MissingReversal]) -> Bool {
-  (every move in found { is_true_reversal(graph, move) }) and every from, node in graph.nodes {
+  (every move in found { is_true_reversal(graph, move) })
+    and has_moves_before(graph, found, graph.nodes.size)
+}
+
+spec fn has_moves_before(graph: MoveGraph, found: [MissingReversal], end: Int) -> Bool {
+  every from, node in graph.nodes {
     every index in 0..node.edges.size {
-      if is_one_way(graph, from, index) { has_move(found, from, index) }
+      if from < end and is_one_way(graph, from, index) { has_move(found, from, index) }
     }
   }
 }
@@ -210,6 +224,14 @@ spec fn has_pairs_before(graph: MoveGraph, found: [UnevenPair], end: Int) -> Boo
       if is_uneven(graph, from, to) { has_pair(found, from, to) }
     }
   }
+}
+
+proof fn finds_the_way_back(graph: MoveGraph, proposals: [Proposal], from: Size, index: Size) {
+  require are_proposals_of(graph, proposals),
+    from < graph.nodes.size,
+    index < graph.nodes[from].edges.size
+  claim is_one_way(graph, from, index)
+    == (graph.nodes[from].edges[index].to is some(to) and not proposals[to].weights.has(from))
 }
 
 proof fn compares_chances(graph: MoveGraph, proposals: [Proposal], from: Size, to: Size) {

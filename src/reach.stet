@@ -109,5 +109,6 @@ pub proof fn stays_among(graph: MoveGraph, way: Way, is_inside: [Bool], start: I
   claim 0 <= end < is_inside.size and is_inside[end]
 
   group = SpecSet.of(range_list(0, is_inside.size).filter(state => is_inside[state]))
-  prove has_no_exit(graph, way, group) and group.has(start)
+  prove every state in 0..is_inside.size { group.has(state) == is_inside[state] }
+  prove has_no_exit(graph, way, group)
 }
