@@ -7,9 +7,7 @@ part circles_proof
 
 import graph { Graph }
 
-import ./steps {
-  Step, are_within, reaches, reaches_by_step, reaches_itself, reaches_through, stays_inside,
-}
+import ./steps { Step, are_within, reaches, stays_inside }
 
 // `labels` has each state's circle. A circle is numbered after all the others that it leads to.
 pub data Circles { count: Size, labels: List<Size> }
@@ -42,20 +40,14 @@ pub fn circles_of(state_count: Size, steps: [Step]) -> Circles {
   var search = Search { steps: proof_only(steps), marks: List.filled(state_count, Mark.unseen) }
   var followed = List.filled(state_count, Size(0))
   for start in 0..state_count {
-    invariant search.steps == steps and search.marks.size == state_count and search.open.is_empty()
-    invariant is_up_to_date(search, edges, followed, [])
-    invariant every done in 0..start { search.marks[done] is not :unseen }
-
     if search.marks[start] is :unseen { explore(edit search, edges, edit followed, start) }
   }
 
-  labels = search.marks.map(mark => if mark is :closed(label) {
+  labels = search.marks.map(mark => {
+    :closed(label) = mark else panic("the search closes every state")
     label
-  } else {
-    panic("the search is over")
   })
 
-  prove every state, label in labels { search.marks[state] == :closed(label) }
   prove every step in steps { allows(search, step.0, step.1) }
   Circles { count: search.closed_count, labels }
 }
@@ -63,7 +55,7 @@ pub fn circles_of(state_count: Size, steps: [Step]) -> Circles {
 fn graph_of(state_count: Size, steps: [Step]) -> Graph {
   claim result.node_count == state_count and is_graph_of(result, steps)
 
-  Graph.from_edges(state_count, steps) else panic("there are at most 2^30 states and moves")
+  Graph.from_edges(state_count, steps) else panic("there are at most 2^30 states and steps")
 }
 
 // Closes every state that `start` reaches, by a depth-first search. `followed` counts the steps
@@ -77,14 +69,12 @@ fn explore(edit search: Search, edges: Graph, edit followed: List<Size>, start: 
   // The places of the open states that may have more steps to follow.
   var path: List<Size> = [search.enter(start)]
   while search.starts.last() is some(last_run) {
-    invariant extends(search, old search) and search.marks[start] is not :unseen
     invariant is_path(path, search.open.size)
     invariant is_up_to_date(search, edges, followed, path)
 
     if path.last() is some(place) and place >= last_run {
       state = search.open[place]
       if edges.successors(state).get(followed[state]) is some(next) {
-        prove search.steps.has((Int(state), Int(next)))
         if search.follow(place, next) is some(entered) { path.push(entered) }
         followed[state] += 1
       } else {
@@ -126,12 +116,6 @@ fn Search.follow(edit self, from: Size, to: Size) -> Size? {
     @open == old @open
   }
 
-  proof reaches_by_step(@steps, @open[from], to)
-  prove every state in @open { reaches(@steps, state, @open[from]) }
-  prove every state in @open { reaches(@steps, state, to) } by {
-    reaches_through(@steps, state, @open[from], to)
-  }
-
   match @marks[to] {
     :unseen => return @enter(to)
     :open(place) => @merge_back_to(place)
@@ -150,7 +134,6 @@ fn Search.enter(edit self, state: Size) -> Size {
     and @starts == old @starts + [result]
   claim extends(self, old self) and keeps_closed(self, old self)
 
-  proof reaches_itself(@steps, state)
   place = @open.size
   @marks[state] = :open(place)
   @open.push(state)
@@ -164,17 +147,15 @@ fn Search.merge_back_to(edit self, place: Size) {
   claim @open == old @open and @marks == old @marks and is_in_last_run(@starts, place)
   claim extends(self, old self)
 
-  spec before = @starts
-  while @starts.last() is some(start) and start > place {
-    invariant @starts.is_prefix_of(before) and @starts.size > 0
-    invariant every dropped in before[@starts.size..] { dropped > place }
-
-    _ = @starts.pop()
+  // Every open state reaches `place`, and `place` already reached those that join its run.
+  prove every to in 0..@open.size {
+    if is_ahead(@starts, place, to) { reaches(@steps, @open[place], @open[to]) }
   }
 
-  proof merged_runs(@steps, @open, before, @starts, place)
+  while @starts.last() is some(start) and start > place { _ = @starts.pop() }
 }
 
+// Gives the last run the next label. Its steps all stay inside it, or lead to closed states.
 fn Search.close_last_run(edit self) {
   proved require @starts.size > 0
   claim @open == (old @open)[..(old @starts)[old @starts.size - 1]]
@@ -186,10 +167,10 @@ fn Search.close_last_run(edit self) {
     }
   }
 
-  spec (marks, open, starts) = (@marks, @open, @starts)
+  spec before = @marks
   first = @starts.pop() else panic("there's a run to close")
   for at in first..@open.size {
-    invariant are_closed_between(@marks, marks, first, at, @closed_count)
+    invariant are_closed_between(@marks, before, first, at, @closed_count)
 
     @marks[@open[at]] = :closed(@closed_count)
   }

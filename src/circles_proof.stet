@@ -62,25 +62,6 @@ spec fn reach_their_circles(steps: [Step], marks: [Mark]) -> Bool {
   }
 }
 
-// A route that needs a start which was dropped goes by way of `place`.
-proof fn merged_runs(steps: [Step], open: [Size], before: [Size], after: [Size], place: Size) {
-  require reach_ahead(steps, open, before), place < open.size, is_in_last_run(after, place)
-  require every state in open { reaches(steps, state, open[place]) }
-  require every start in before { start > place or after.has(start) }
-  claim reach_ahead(steps, open, after)
-
-  prove every from in 0..open.size {
-    every to in 0..open.size {
-      if is_ahead(after, from, to) { reaches(steps, open[from], open[to]) }
-    }
-  } by {
-    if not is_ahead(before, from, to) {
-      prove is_ahead(before, place, to)
-      reaches_through(steps, open[from], open[place], open[to])
-    }
-  }
-}
-
 // Whether `marks` is `before`, with the open states at the places `first..end` given a label.
 spec fn are_closed_between(
   marks: [Mark],

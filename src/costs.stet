@@ -11,10 +11,7 @@ pub fn wrong_costs(graph: MoveGraph) -> List<WrongCost> {
 
   var found = List<WrongCost>()
   for from, node in graph.nodes {
-    invariant has_each_once(found) and every wrong in found { wrong.from < from }
-
     for index, edge in node.edges {
-      invariant has_each_once(found)
       invariant every wrong in found {
         wrong.from < from or (wrong.from == from and wrong.index < index)
       }

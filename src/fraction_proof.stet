@@ -7,31 +7,12 @@ proof fn none_is_left(a: Int, b: Int, common: Int, factor: Int) {
   require a >= 0, b > 0, common == a.gcd(b), is_shared(factor, a / common, b / common)
   claim factor == 1
 
-  prove a == (a / common / factor) * (factor * common)
-  prove b == (b / common / factor) * (factor * common)
-
-  is_multiple(a / common / factor, factor * common)
-  is_multiple(b / common / factor, factor * common)
-  prove factor * common <= b
   prove a % (factor * common) == 0 and b % (factor * common) == 0
-  is_greatest(a, b, factor * common)
-}
-
-proof fn is_greatest(a: Int, b: Int, factor: Int) {
-  require a >= 0, b > 0, is_shared(factor, a, b)
-  claim factor <= a.gcd(b)
-}
-
-proof fn is_multiple(times: Int, factor: Int) {
-  require times >= 0, factor > 0
-  claim (times * factor) % factor == 0
 }
 
 proof fn sum_keeps_factors(a: Int, b: Int, factor: Int) {
   require a >= 0, b >= 0, is_shared(factor, a, b)
   claim (a + b) % factor == 0
-
-  is_multiple(a / factor + b / factor, factor)
 }
 
 // Any x/y that equals a/b, which is in lowest terms, is that scaled by a whole number. Euclid's

@@ -11,8 +11,7 @@ import ./landscape {
 import ./move_graph { MoveGraph }
 import ./proposals { MissingReversal, UnevenPair, lists_missing_reversals, lists_uneven_pairs }
 import ./reach {
-  Way, are_mutual, can_enter, can_leave, can_reach, has_step, keeps_routes, reaches_by_move,
-  stays_among,
+  Way, are_mutual, can_enter, can_leave, can_reach, has_step, reaches_by_move, stays_among,
 }
 
 pub spec fn is_connected(graph: MoveGraph) -> Bool {

@@ -12,18 +12,6 @@ pub proof fn no_findings(
     lists_missing_reversals(graph, missing),
     lists_uneven_pairs(graph, uneven)
   claim has_sound_moves(graph) == (wrong.size == 0 and missing.size == 0 and uneven.size == 0)
-
-  if wrong.size > 0 {
-    prove not lists_wrong_costs(graph, []) by { prove wrong.has(wrong[0]) }
-  }
-
-  if missing.size > 0 {
-    prove not lists_missing_reversals(graph, []) by { prove missing.has(missing[0]) }
-  }
-
-  if uneven.size > 0 {
-    prove not lists_uneven_pairs(graph, []) by { prove uneven.has(uneven[0]) }
-  }
 }
 
 pub proof fn traps_can_be_trusted(graph: MoveGraph, traps: [Group]) {
@@ -59,8 +47,6 @@ proof fn trap_is_real(graph: MoveGraph, traps: [Group], trap: Group) {
     }
   } by {
     reaches_by_move(graph, :never_uphill, state, to)
-    prove can_reach(graph, :never_uphill, first, to)
-    prove not can_leave(graph, :never_uphill, first)
   }
 }
 
@@ -82,12 +68,6 @@ pub proof fn one_island_without_dead_ends(graph: MoveGraph, islands: [Group], de
       prove can_reach(graph, :either_direction, end, state)
       doorless_is_island(graph, end, state)
     }
-
-    prove every a in 0..graph.nodes.size {
-      every b in 0..graph.nodes.size { can_reach(graph, :any_move, a, b) }
-    } by {
-      prove can_reach(graph, :any_move, a, end) and can_reach(graph, :any_move, end, b)
-    }
   }
 }
 
@@ -99,21 +79,7 @@ proof fn doorless_is_island(graph: MoveGraph, state: Int, other: Int) {
   claim are_mutual(graph, :any_move, state, other)
 
   is_inside = range_list(0, graph.nodes.size).map(each => are_mutual(graph, :any_move, state, each))
-  prove every from in 0..graph.nodes.size {
-    every to in 0..graph.nodes.size {
-      if is_inside[from] and has_step(graph, :either_direction, from, to) { is_inside[to] }
-    }
-  } by {
-    if has_step(graph, :any_move, from, to) {
-      reaches_by_move(graph, :any_move, from, to)
-      prove can_reach(graph, :any_move, state, to)
-    } else {
-      reaches_by_move(graph, :any_move, to, from)
-      prove can_reach(graph, :any_move, to, state)
-    }
-  }
 
-  prove can_reach(graph, :any_move, state, state)
   stays_among(graph, :either_direction, is_inside, state, other)
 }
 
@@ -128,20 +94,11 @@ proof fn connected_has_no_flaw(graph: MoveGraph, islands: [Group], dead_ends: [G
     every to in 0..graph.nodes.size {
       if has_step(graph, :any_move, from, to) { can_reach(graph, :either_direction, from, to) }
     }
-  } by {
-    reaches_by_move(graph, :either_direction, from, to)
   }
 
   prove every a in 0..graph.nodes.size {
     every b in 0..graph.nodes.size { can_reach(graph, :either_direction, a, b) }
-  } by {
-    keeps_routes(graph, :any_move, :either_direction, a, b)
   }
-
-  prove is_listed(islands, 0)
-
-  if islands.size > 1 { prove has_state(islands[1].states, islands[0].states[0]) }
-  if dead_ends.size > 0 { prove is_listed(dead_ends, dead_ends[0].states[0]) }
 }
 
 // Follows routes that have no way back, until there's none left. Each leaves fewer states to reach.
@@ -181,9 +138,5 @@ proof fn reaches_fewer(graph: MoveGraph, way: Way, start: Int, next: Int, count:
   claim count_reached(graph, way, next, count) + (if start < count { 1 } else { 0 })
     <= count_reached(graph, way, start, count)
 
-  if count > 0 {
-    reaches_fewer(graph, way, start, next, count - 1)
-    prove can_reach(graph, way, start, start)
-    prove if can_reach(graph, way, next, count - 1) { can_reach(graph, way, start, count - 1) }
-  }
+  if count > 0 { reaches_fewer(graph, way, start, next, count - 1) }
 }

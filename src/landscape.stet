@@ -4,10 +4,8 @@ part landscape_proof
 
 import ./circles { Circles, are_circles, circles_of, labels_never_rise }
 import ./move_graph { MoveGraph }
-import ./reach {
-  Way, are_mutual, are_steps_of, can_enter, can_leave, can_reach, has_step, same_routes,
-}
-import ./steps { Step, reaches, reaches_by_step, reaches_through, stays_inside }
+import ./reach { Way, are_mutual, are_steps_of, can_enter, can_leave, can_reach, has_step }
+import ./steps { Step, reaches, reaches_through, stays_inside }
 
 // Some states, in ascending order, and the lowest of their costs.
 pub data Group { states: List<Size>, best_cost: Int }
@@ -16,6 +14,7 @@ pub data Group { states: List<Size>, best_cost: Int }
 pub fn islands(moves: MoveGraph) -> List<Group> {
   claim lists_islands(moves, result)
 
+  // Once every step has a way back, each island is one circle.
   var steps = all_steps(moves)
   spec forward = steps
   for at in 0..steps.size {
@@ -25,7 +24,6 @@ pub fn islands(moves: MoveGraph) -> List<Group> {
     steps.push((to, from))
   }
 
-  prove are_steps_of(moves, :either_direction, steps)
   circles = circles_of(moves.nodes.size, steps)
   proof labels_are_true(moves, :either_direction, steps, circles)
   groups_of(moves, circles, List.filled(moves.nodes.size, true), proof_only(:either_direction))
@@ -57,6 +55,8 @@ pub fn traps(moves: MoveGraph) -> List<Group> {
     doors.size,
     state => not doors[state].has_exit and moves.nodes[state].cost > best,
   )
+
+  // No route goes uphill, so the states of a circle have one cost, and are all trapped or all free.
   prove every a in 0..moves.nodes.size {
     every b in 0..moves.nodes.size {
       if can_reach(moves, :never_uphill, a, b) { moves.nodes[b].cost <= moves.nodes[a].cost }
@@ -82,12 +82,10 @@ fn steps_where(moves: MoveGraph, may_climb: Bool) -> List<Step> {
 
   var steps = List<Step>()
   for from, node in moves.nodes {
-    invariant every step in steps { has_step(moves, way, step.0, step.1) }
     invariant has_steps_before(moves, way, steps, from)
 
     for at, edge in node.edges {
       invariant every step in steps { has_step(moves, way, step.0, step.1) }
-      invariant has_steps_before(moves, way, steps, from)
       invariant every done in node.edges[..at] {
         if done.to is some(to) and has_step(moves, way, from, to) { steps.has((from, Int(to))) }
       }
@@ -122,7 +120,6 @@ fn survey(moves: MoveGraph, steps: [Step], way: ProofOnly<Way>) -> (Circles, Lis
   circles = circles_of(moves.nodes.size, steps)
   var doors = List.filled(circles.count, Doors {})
   for at, (from, to) in steps {
-    invariant doors.size == circles.count
     invariant every circle, each in doors {
       each.has_exit == has_exit(steps[..at], circles.labels, circle)
         and each.has_entry == has_entry(steps[..at], circles.labels, circle)
@@ -174,9 +171,7 @@ fn groups_of(
     }
 
     if is_wanted[state] and members[label][0] == state {
-      group = group_of(moves, members[label])
-      prove is_group(moves, way, group)
-      groups.push(group)
+      groups.push(group_of(moves, members[label]))
     }
   }
 
@@ -191,9 +186,6 @@ fn members_of(circles: Circles, is_wanted: [Bool]) -> List<List<Size>> {
 
   var members = List.filled(circles.count, List<Size>())
   for state, label in circles.labels {
-    invariant members.size == circles.count
-      and are_members(circles.labels, is_wanted, members, state)
-
     if is_wanted[state] { members[label].push(state) }
   }
 

@@ -30,8 +30,6 @@ proof fn labels_are_true(moves: MoveGraph, way: Way, steps: [Step], circles: Cir
       (circles.labels[a] == circles.labels[b]) == are_mutual(moves, way, a, b)
     }
   } by {
-    same_routes(moves, way, steps, a, b)
-    same_routes(moves, way, steps, b, a)
     if reaches(steps, a, b) { labels_never_rise(steps, circles, a, b) }
     if reaches(steps, b, a) { labels_never_rise(steps, circles, b, a) }
   }
@@ -63,18 +61,12 @@ proof fn exits_are_true(moves: MoveGraph, way: Way, steps: [Step], circles: Circ
   prove every other in 0..labels.size {
     can_reach(moves, way, state, other) == reaches(steps, state, other)
       and can_reach(moves, way, other, state) == reaches(steps, other, state)
-  } by {
-    same_routes(moves, way, steps, state, other)
-    same_routes(moves, way, steps, other, state)
   }
 
   if steps.first_where(
     step => is_in(labels, step.0, labels[state]) and not is_in(labels, step.1, labels[state])
   ) is some(exit) {
-    reaches_by_step(steps, exit.0, exit.1)
-    reaches_through(steps, state, exit.0, exit.1)
     if reaches(steps, exit.1, state) { labels_never_rise(steps, circles, exit.1, state) }
-    prove can_leave(moves, way, state)
   } else {
     prove every other in 0..labels.size {
       if reaches(steps, state, other) { labels[other] == labels[state] }
@@ -94,18 +86,13 @@ proof fn entries_are_true(moves: MoveGraph, way: Way, steps: [Step], circles: Ci
   prove every other in 0..labels.size {
     can_reach(moves, way, state, other) == reaches(steps, state, other)
       and can_reach(moves, way, other, state) == reaches(steps, other, state)
-  } by {
-    same_routes(moves, way, steps, state, other)
-    same_routes(moves, way, steps, other, state)
   }
 
   if steps.first_where(
     step => is_in(labels, step.1, labels[state]) and not is_in(labels, step.0, labels[state])
   ) is some(entry) {
-    reaches_by_step(steps, entry.0, entry.1)
     reaches_through(steps, entry.0, entry.1, state)
     if reaches(steps, state, entry.0) { labels_never_rise(steps, circles, state, entry.0) }
-    prove can_enter(moves, way, state)
   } else {
     prove every other in 0..labels.size {
       if labels[other] != labels[state] { not reaches(steps, other, state) }

@@ -62,7 +62,6 @@ pub fn build<State: Key + Copy + Owned, E>(
 ) -> (MoveGraph, List<StrayMove<State>>) fails Problem | E {
   // The graph holds just what the author's functions say.
   claim if succeeds { result.0.nodes.size == states.size }
-
   claim if succeeds {
     every at, node in result.0.nodes {
       node.cost == cost(states[at]) and mirrors(node, moves(states[at]), states, result.0.kinds)
@@ -130,6 +129,7 @@ pub fn build<State: Key + Copy + Owned, E>(
   (MoveGraph { nodes, kinds: kinds.keys() }, strays)
 }
 
+// Adds the strays among the `moves` from the state `from`, which `edges` stand for.
 fn add_strays<State: Equal + Copy + Owned>(
   edit strays: List<StrayMove<State>>,
   from: Size,
@@ -150,7 +150,6 @@ fn add_strays<State: Equal + Copy + Owned>(
   }
 
   for index, move in moves {
-    invariant are_distinct_strays(strays, from + 1) and (old strays).is_prefix_of(strays)
     invariant every stray in strays { stray.from < from or stray.index < index }
 
     if move.weight > 0 and edges[index].to is none {
@@ -204,7 +203,6 @@ fn edges_of<State: Key>(
   edges.reserve(moves.size)
   for at, move in moves {
     invariant (old kinds).keys().is_prefix_of(kinds.keys()) and edges.size == at
-    invariant every kind in old kinds.size..kinds.size { has_kind(edges, kind) }
 
     kinds.add(move.kind)
     kind = kinds.position(move.kind) else panic("it was just added")

@@ -59,8 +59,6 @@ pub fn missing_reversals(graph: MoveGraph, proposals: [Proposal]) -> List<Missin
 
   var found = List<MissingReversal>()
   for from, node in graph.nodes {
-    invariant every move in found { is_true_reversal(graph, move) }
-    invariant has_moves_before(graph, found, from)
     invariant has_each_move_once(found) and every move in found { move.from < from }
 
     for index, edge in node.edges {
@@ -70,7 +68,6 @@ pub fn missing_reversals(graph: MoveGraph, proposals: [Proposal]) -> List<Missin
         if is_one_way(graph, from, done) { has_move(found, from, done) }
       }
 
-      invariant has_each_move_once(found)
       invariant every move in found {
         move.from < from or (move.from == from and move.index < index)
       }
@@ -92,7 +89,6 @@ pub fn uneven_pairs(graph: MoveGraph, proposals: [Proposal]) -> List<UnevenPair>
 
   var found = List<UnevenPair>()
   for from in 0..graph.nodes.size {
-    invariant every pair in found { is_true_pair(graph, pair) }
     invariant has_each_pair_once(found) and every pair in found { pair.from < from }
 
     destinations = proposals[from].weights.keys()

@@ -1,7 +1,7 @@
 // What it means for one state of a move graph to reach another. Only claims use this.
 
 import ./move_graph { MoveGraph }
-import ./steps { Step, is_closed, reaches }
+import ./steps { Step }
 
 // The moves that a route may take.
 pub spec type Way = any_move | never_uphill | either_direction | without([Text])
@@ -34,7 +34,7 @@ pub spec fn can_enter(graph: MoveGraph, way: Way, state: Int) -> Bool {
   }
 }
 
-pub spec fn has_no_exit(graph: MoveGraph, way: Way, group: SpecSet<Int>) -> Bool {
+spec fn has_no_exit(graph: MoveGraph, way: Way, group: SpecSet<Int>) -> Bool {
   every from in 0..graph.nodes.size {
     every to in 0..graph.nodes.size {
       if group.has(from) and has_step(graph, way, from, to) { group.has(to) }
@@ -68,32 +68,9 @@ pub spec fn are_steps_of(graph: MoveGraph, way: Way, steps: [Step]) -> Bool {
     }
 }
 
-pub proof fn same_routes(graph: MoveGraph, way: Way, steps: [Step], start: Int, end: Int) {
-  require are_steps_of(graph, way, steps)
-  claim can_reach(graph, way, start, end) == reaches(steps, start, end)
-
-  prove every group: SpecSet<Int> { has_no_exit(graph, way, group) == is_closed(steps, group) }
-}
-
 pub proof fn reaches_by_move(graph: MoveGraph, way: Way, from: Int, to: Int) {
   require has_step(graph, way, from, to)
   claim can_reach(graph, way, from, to)
-}
-
-// A way that has a route for each of another's steps has all of that one's routes.
-pub proof fn keeps_routes(graph: MoveGraph, narrow: Way, wide: Way, start: Int, end: Int) {
-  require every from in 0..graph.nodes.size {
-    every to in 0..graph.nodes.size {
-      if has_step(graph, narrow, from, to) { can_reach(graph, wide, from, to) }
-    }
-  }
-
-  require can_reach(graph, narrow, start, end)
-  claim can_reach(graph, wide, start, end)
-
-  prove every group: SpecSet<Int> {
-    if has_no_exit(graph, wide, group) { has_no_exit(graph, narrow, group) }
-  }
 }
 
 // If no move leaves the states that are flagged, no route does.

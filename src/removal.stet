@@ -3,7 +3,7 @@
 part removal_proof
 
 import ./move_graph { Edge, MoveGraph, has_repeat }
-import ./reach { are_steps_of, can_reach, has_step, keeps_routes, reaches_by_move, same_routes }
+import ./reach { are_steps_of, can_reach, has_step }
 import ./routes
 import ./steps { Step, reaches, reaches_all }
 
@@ -52,12 +52,6 @@ pub fn removable_together(graph: MoveGraph, candidates: [Text]) -> List<Text> {
     }
 
     if can_remove(graph, tried) { removed = tried }
-  }
-
-  prove every kind in graph.kinds {
-    if loses_no_route(graph, [kind] + removed) { candidates.has(kind) }
-  } by {
-    removing_less(graph, [kind] + removed, [kind])
   }
 
   removed

@@ -45,27 +45,9 @@ proof fn detours_decide(graph: MoveGraph, removed: [Text], kept: [Step], lost: [
     every end in 0..graph.nodes.size {
       can_reach(graph, :without(removed), start, end) == reaches(kept, start, end)
     }
-  } by {
-    same_routes(graph, :without(removed), kept, start, end)
   }
 
-  if reaches_all(kept, lost) {
-    prove every from in 0..graph.nodes.size {
-      every to in 0..graph.nodes.size {
-        if has_step(graph, :any_move, from, to) { reaches(kept, from, to) }
-      }
-    } by {
-      prove kept.has((from, to)) or lost.has((from, to))
-    }
-
-    steps_decide(graph, removed)
-  }
-
-  if loses_no_route(graph, removed) {
-    prove every step in lost { reaches(kept, step.0, step.1) } by {
-      reaches_by_move(graph, :any_move, step.0, step.1)
-    }
-  }
+  if reaches_all(kept, lost) { steps_decide(graph, removed) }
 }
 
 proof fn steps_decide(graph: MoveGraph, removed: [Text]) {
@@ -76,33 +58,13 @@ proof fn steps_decide(graph: MoveGraph, removed: [Text]) {
   }
 
   claim loses_no_route(graph, removed)
-
-  prove every start in 0..graph.nodes.size {
-    every end in 0..graph.nodes.size {
-      if can_reach(graph, :any_move, start, end) { can_reach(graph, :without(removed), start, end) }
-    }
-  } by {
-    keeps_routes(graph, :any_move, :without(removed), start, end)
-  }
 }
 
-proof fn removing_nothing(graph: MoveGraph) {
-  claim loses_no_route(graph, [])
-
-  steps_decide(graph, [])
-}
+proof fn removing_nothing(graph: MoveGraph) { claim loses_no_route(graph, []) }
 
 proof fn removing_less(graph: MoveGraph, more: [Text], fewer: [Text]) {
   require loses_no_route(graph, more), every kind in fewer { more.has(kind) }
   claim loses_no_route(graph, fewer)
-
-  prove every from in 0..graph.nodes.size {
-    every to in 0..graph.nodes.size {
-      if has_step(graph, :without(more), from, to) { can_reach(graph, :without(fewer), from, to) }
-    }
-  } by {
-    reaches_by_move(graph, :without(fewer), from, to)
-  }
 
   prove every start in 0..graph.nodes.size {
     every end in 0..graph.nodes.size {
@@ -110,7 +72,5 @@ proof fn removing_less(graph: MoveGraph, more: [Text], fewer: [Text]) {
         can_reach(graph, :without(fewer), start, end)
       }
     }
-  } by {
-    keeps_routes(graph, :without(more), :without(fewer), start, end)
   }
 }

@@ -17,7 +17,6 @@ pub fn has_routes(state_count: Size, steps: [Step], trips: [Step]) -> Bool {
   var links = between_circles(steps, circles.labels)
   links.sort_by_int(((from, _)) => from)
   circle_trips = between_circles(trips, circles.labels)
-  prove are_merged(steps, circles.labels, links)
   prove every trip in trips {
     reaches(steps, trip.0, trip.1) == reaches(links, circles.labels[trip.0], circles.labels[trip.1])
   } by {
@@ -52,7 +51,6 @@ fn has_one_way_routes(state_count: Size, links: [Step], trips: [Step]) -> Bool {
     first_goal = by_goal[done].1
     goals = goals_reached(state_count, links, first_goal)
     while by_goal.get(done) is some((from, to)) and 0 <= to - first_goal < 64 {
-      prove trips.has((from, to))
       prove if reaches(links, from, to) { has_bit(goals[from], to - first_goal) } by {
         no_goal_is_missed(links, first_goal, goals, from, to - first_goal)
       }
@@ -74,10 +72,10 @@ fn goals_reached(state_count: Size, links: [Step], first_goal: Int) -> List<u64>
   var goals = List.filled(state_count, u64(0))
   for bit in 0..min(64, state_count - first_goal) { goals[first_goal + bit] = u64(1) << bit }
 
-  for at, (from, to) in links {
+  for (from, to) in links {
     invariant are_goals_reached(links, first_goal, goals)
-    invariant reach_themselves(first_goal, goals) and are_passed_back(links[..at], goals)
 
+    // The links from `to` came earlier, so its word is complete.
     had = goals[from]
     gained = goals[to]
     proof inherited_bits(links, first_goal, from, to, had, gained)

@@ -32,9 +32,6 @@ proof fn merging_keeps_routes(
   if reaches(steps, start, end) {
     // No step leaves the states whose circles can be reached.
     is_ahead = states.map(state => reaches(links, labels[start], labels[state]))
-    prove every step in steps {
-      if is_ahead[step.0] { is_ahead[step.1] }
-    }
 
     stays_inside(steps, is_ahead, start, end)
   }
@@ -45,14 +42,6 @@ proof fn merging_keeps_routes(
       labels[state] == circle and reaches(steps, start, state)
     })
 
-    prove every step in steps {
-      if is_entered[labels[step.0]] { is_entered[labels[step.1]] }
-    } by {
-      prove reaches(steps, start, step.0)
-      prove reaches(steps, start, step.1)
-    }
-
-    prove reaches(steps, start, start)
     stays_inside(links, is_entered, labels[start], labels[end])
   }
 }

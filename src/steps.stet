@@ -13,7 +13,7 @@ pub spec fn reaches(steps: [Step], start: Int, end: Int) -> Bool {
   }
 }
 
-pub spec fn is_closed(steps: [Step], group: SpecSet<Int>) -> Bool {
+spec fn is_closed(steps: [Step], group: SpecSet<Int>) -> Bool {
   every step in steps {
     if group.has(step.0) { group.has(step.1) }
   }
@@ -25,13 +25,6 @@ pub spec fn reaches_all(steps: [Step], trips: [Step]) -> Bool {
 
 pub spec fn are_within(steps: [Step], state_count: Int) -> Bool {
   every step in steps { 0 <= step.0 < state_count and 0 <= step.1 < state_count }
-}
-
-pub proof fn reaches_itself(steps: [Step], state: Int) { claim reaches(steps, state, state) }
-
-pub proof fn reaches_by_step(steps: [Step], from: Int, to: Int) {
-  require steps.has((from, to))
-  claim reaches(steps, from, to)
 }
 
 pub proof fn reaches_through(steps: [Step], start: Int, via: Int, end: Int) {
@@ -53,6 +46,4 @@ pub proof fn stays_inside(steps: [Step], is_inside: [Bool], start: Int, end: Int
   prove every state: Int {
     group.has(state) == (0 <= state < is_inside.size and is_inside[state])
   }
-
-  prove is_closed(steps, group)
 }
