@@ -87,8 +87,7 @@ pub fn audit<State: Key + Copy + Owned, E>(
   missing_reversals = proposals.missing_reversals(graph, chances)
   uneven_pairs = proposals.uneven_pairs(graph, chances)
   biased_states = bias.biased_states(states.size, uneven_pairs)
-  (unreachable, dead_ends) = landscape.one_way_groups(graph)
-  islands = landscape.islands(graph)
+  (islands, unreachable, dead_ends) = landscape.separate_groups(graph)
   traps = landscape.traps(graph)
   unnecessary = removal.unnecessary_kinds(graph)
   proof harm.no_findings(graph, wrong_costs, missing_reversals, uneven_pairs)

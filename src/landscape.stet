@@ -4,43 +4,45 @@ part landscape_proof
 
 import ./circles { Circles, are_circles, circles_of, labels_never_rise }
 import ./move_graph { MoveGraph }
-import ./reach { Way, are_mutual, are_steps_of, can_enter, can_leave, can_reach, has_step }
+import ./reach {
+  Way, are_mutual, are_steps_of, can_enter, can_leave, can_reach, has_same_routes, has_step,
+}
 import ./steps { Step, reaches, reaches_through, stays_inside }
 
 // Some states, in ascending order, and the lowest of their costs.
 pub data Group { states: List<Size>, best_cost: Int }
 
-// The groups that have no move between them in either direction.
-pub fn islands(moves: MoveGraph) -> List<Group> {
-  claim lists_islands(moves, result)
+// Returns the islands, which have no move between them in either direction; the groups that a
+// search can leave, but is only ever in if it starts there; and those that it can enter, but never
+// leave.
+pub fn separate_groups(moves: MoveGraph) -> (List<Group>, List<Group>, List<Group>) {
+  claim lists_islands(moves, result.0)
+  claim lists_unreachable(moves, result.1) and lists_dead_ends(moves, result.2)
 
-  // Once every step has a way back, each island is one circle.
-  var steps = all_steps(moves)
-  spec forward = steps
-  for at in 0..steps.size {
-    invariant steps == forward + forward[..at].map(step => (step.1, step.0))
-
-    (from, to) = steps[at]
-    steps.push((to, from))
-  }
-
-  circles = circles_of(moves.nodes.size, steps)
-  proof labels_are_true(moves, :either_direction, steps, circles)
-  groups_of(moves, circles, List.filled(moves.nodes.size, true), proof_only(:either_direction))
-}
-
-// Returns the groups that a search can leave, but is only ever in if it starts there, and then
-// those that it can enter, but never leave.
-pub fn one_way_groups(moves: MoveGraph) -> (List<Group>, List<Group>) {
-  claim lists_unreachable(moves, result.0) and lists_dead_ends(moves, result.1)
-
-  (circles, doors) = survey(moves, all_steps(moves), proof_only(:any_move))
+  steps = steps_where(moves, may_climb: true)
+  (circles, doors) = survey(moves, steps, proof_only(:any_move))
   is_unreachable = doors.map(each => each.has_exit and not each.has_entry)
   is_dead_end = doors.map(each => each.has_entry and not each.has_exit)
-  (
-    groups_of(moves, circles, is_unreachable, proof_only(:any_move)),
-    groups_of(moves, circles, is_dead_end, proof_only(:any_move)),
-  )
+  unreachable = groups_of(moves, circles, is_unreachable, proof_only(:any_move))
+  dead_ends = groups_of(moves, circles, is_dead_end, proof_only(:any_move))
+  (islands(moves, steps, circles), unreachable, dead_ends)
+}
+
+// Once every step has a way back, each island is one circle. A step inside a circle has one
+// already.
+fn islands(moves: MoveGraph, take steps: List<Step>, circles: Circles) -> List<Group> {
+  proved require are_steps_of(moves, :any_move, steps), are_labels(moves, :any_move, circles)
+  claim lists_islands(moves, result)
+
+  ways_back = steps
+    .filter(((from, to)) => circles.labels[from] != circles.labels[to])
+    .map(((from, to)) => (to, from))
+  proof ways_back_suffice(moves, steps, circles, ways_back)
+  var both_ways = steps
+  both_ways.append(ways_back)
+  joined = circles_of(moves.nodes.size, both_ways)
+  proof labels_are_true(moves, :either_direction, both_ways, joined)
+  groups_of(moves, joined, List.filled(moves.nodes.size, true), proof_only(:either_direction))
 }
 
 // The groups of equal cost that a search can't leave without going uphill, apart from those that
@@ -73,8 +75,6 @@ pub fn best_cost(moves: MoveGraph) -> Int {
 
   moves.nodes.map(node => node.cost).min() else panic("an audit has at least one state")
 }
-
-fn all_steps(moves: MoveGraph) -> List<Step> { steps_where(moves, may_climb: true) }
 
 fn steps_where(moves: MoveGraph, may_climb: Bool) -> List<Step> {
   spec way = if may_climb { Way.any_move } else { Way.never_uphill }
@@ -132,6 +132,7 @@ fn survey(moves: MoveGraph, steps: [Step], way: ProofOnly<Way>) -> (Circles, Lis
     }
   }
 
+  prove has_same_routes(moves, way, steps)
   proof labels_are_true(moves, way, steps, circles)
   prove every state, label in circles.labels {
     has_exit(steps, circles.labels, label) == can_leave(moves, way, state)

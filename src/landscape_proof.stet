@@ -22,7 +22,7 @@ spec fn are_labels(moves: MoveGraph, way: Way, circles: Circles) -> Bool {
 }
 
 proof fn labels_are_true(moves: MoveGraph, way: Way, steps: [Step], circles: Circles) {
-  require are_steps_of(moves, way, steps), are_circles(steps, moves.nodes.size, circles)
+  require has_same_routes(moves, way, steps), are_circles(steps, moves.nodes.size, circles)
   claim are_labels(moves, way, circles)
 
   prove every a in 0..moves.nodes.size {
@@ -33,6 +33,32 @@ proof fn labels_are_true(moves: MoveGraph, way: Way, steps: [Step], circles: Cir
     if reaches(steps, a, b) { labels_never_rise(steps, circles, a, b) }
     if reaches(steps, b, a) { labels_never_rise(steps, circles, b, a) }
   }
+}
+
+proof fn ways_back_suffice(moves: MoveGraph, steps: [Step], circles: Circles, ways_back: [Step]) {
+  require are_steps_of(moves, :any_move, steps), are_labels(moves, :any_move, circles)
+  require every back in ways_back { steps.has((back.1, back.0)) }
+  require every step in steps {
+    circles.labels[step.0] == circles.labels[step.1] or ways_back.has((step.1, step.0))
+  }
+
+  claim has_same_routes(moves, :either_direction, steps + ways_back)
+
+  all = steps + ways_back
+  prove has_same_routes(moves, :any_move, steps)
+  prove every step in steps { reaches(all, step.1, step.0) } by {
+    if circles.labels[step.0] == circles.labels[step.1] { prove reaches(steps, step.1, step.0) }
+  }
+
+  prove every from in 0..moves.nodes.size {
+    every to in 0..moves.nodes.size {
+      if has_step(moves, :either_direction, from, to) { reaches(all, from, to) }
+    }
+  } by {
+    prove steps.has((from, to)) or steps.has((to, from))
+  }
+
+  prove every step in all { has_step(moves, :either_direction, step.0, step.1) }
 }
 
 spec fn has_exit(steps: [Step], labels: [Size], circle: Int) -> Bool {

@@ -1,7 +1,7 @@
 // What it means for one state of a move graph to reach another. Only claims use this.
 
 import ./move_graph { MoveGraph }
-import ./steps { Step }
+import ./steps { Step, reaches }
 
 // The moves that a route may take.
 pub spec type Way = any_move | never_uphill | either_direction | without([Text])
@@ -66,6 +66,14 @@ pub spec fn are_steps_of(graph: MoveGraph, way: Way, steps: [Step]) -> Bool {
         if has_step(graph, way, from, to) { steps.has((from, to)) }
       }
     }
+}
+
+pub spec fn has_same_routes(graph: MoveGraph, way: Way, steps: [Step]) -> Bool {
+  every start in 0..graph.nodes.size {
+    every end in 0..graph.nodes.size {
+      can_reach(graph, way, start, end) == reaches(steps, start, end)
+    }
+  }
 }
 
 pub proof fn reaches_by_move(graph: MoveGraph, way: Way, from: Int, to: Int) {
