@@ -48,7 +48,6 @@ pub fn circles_of(state_count: Size, steps: [Step]) -> Circles {
     label
   })
 
-  prove every step in steps { allows(search, step.0, step.1) }
   Circles { count: search.closed_count, labels }
 }
 

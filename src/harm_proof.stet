@@ -90,12 +90,6 @@ proof fn connected_has_no_flaw(graph: MoveGraph, islands: [Group], dead_ends: [G
     is_connected(graph)
   claim islands.size == 1 and dead_ends.size == 0
 
-  prove every from in 0..graph.nodes.size {
-    every to in 0..graph.nodes.size {
-      if has_step(graph, :any_move, from, to) { can_reach(graph, :either_direction, from, to) }
-    }
-  }
-
   prove every a in 0..graph.nodes.size {
     every b in 0..graph.nodes.size { can_reach(graph, :either_direction, a, b) }
   }

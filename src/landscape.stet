@@ -132,7 +132,6 @@ fn survey(moves: MoveGraph, steps: [Step], way: ProofOnly<Way>) -> (Circles, Lis
     }
   }
 
-  prove has_same_routes(moves, way, steps)
   proof labels_are_true(moves, way, steps, circles)
   prove every state, label in circles.labels {
     has_exit(steps, circles.labels, label) == can_leave(moves, way, state)

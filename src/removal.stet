@@ -36,7 +36,6 @@ pub fn removable_together(graph: MoveGraph, candidates: [Text]) -> List<Text> {
   claim are_removable_together(graph, result)
 
   var removed = List<Text>()
-  prove loses_no_route(graph, removed) by { removing_nothing(graph) }
   for at, kind in reverse candidates {
     invariant loses_no_route(graph, removed) and not has_repeat(removed)
     invariant every each in removed { candidates[at..].has(each) }

@@ -40,7 +40,6 @@ proof fn detours_decide(graph: MoveGraph, removed: [Text], kept: [Step], lost: [
   require are_split(graph, removed, graph.nodes.size, kept, lost)
   claim reaches_all(kept, lost) == loses_no_route(graph, removed)
 
-  prove are_steps_of(graph, :without(removed), kept)
   prove every start in 0..graph.nodes.size {
     every end in 0..graph.nodes.size {
       can_reach(graph, :without(removed), start, end) == reaches(kept, start, end)
@@ -59,8 +58,6 @@ proof fn steps_decide(graph: MoveGraph, removed: [Text]) {
 
   claim loses_no_route(graph, removed)
 }
-
-proof fn removing_nothing(graph: MoveGraph) { claim loses_no_route(graph, []) }
 
 proof fn removing_less(graph: MoveGraph, more: [Text], fewer: [Text]) {
   require loses_no_route(graph, more), every kind in fewer { more.has(kind) }
