@@ -125,7 +125,9 @@ spec fn is_true_of<State>(graph: move_graph.MoveGraph, found: Report<State>) -> 
     and landscape.lists_dead_ends(graph, found.dead_ends)
     and landscape.lists_traps(graph, found.traps)
     and removal.lists_unnecessary(graph, found.unnecessary_kinds)
+    and not move_graph.has_repeat(found.unnecessary_kinds)
     and removal.are_removable_together(graph, found.removable_together)
+    and not move_graph.has_repeat(found.removable_together)
 }
 
 // The verdicts and the traps mean what a user takes them to mean.

@@ -35,11 +35,14 @@ pub data Edge { kind: Size, to: Size?, cost_change: Int, weight: Weight }
 pub data Node { cost: Int, edges: List<Edge>, total_weight: Int }
 
 // An edge's kind is a position in `kinds`, which are in the order that they were first seen.
-pub type MoveGraph { pub readonly nodes: List<Node>, pub readonly kinds: List<Text> }
-  claim not has_repeat(@kinds) and are_all_used(@kinds.size, @nodes)
-  claim every node in @nodes {
+//
+// The `where` is tested as the graph is made. As a claim, it would have to be proved in each
+// program that imports this, for its own functions, and can't be if they have effects. The same
+// goes for a `proved require` on anything that `build` calls.
+pub data MoveGraph { nodes: List<Node>, kinds: List<Text> }
+  where every node in nodes {
     every edge in node.edges {
-      edge.kind < @kinds.size and if edge.to is some(to) { to < @nodes.size }
+      edge.kind < kinds.size and if edge.to is some(to) { to < nodes.size }
     }
   }
 
@@ -62,6 +65,10 @@ pub fn build<State: Key + Copy + Owned, E>(
 ) -> (MoveGraph, List<StrayMove<State>>) fails Problem | E {
   // The graph holds just what the author's functions say.
   claim if succeeds { result.0.nodes.size == states.size }
+  claim if succeeds {
+    not has_repeat(result.0.kinds) and are_all_used(result.0.kinds.size, result.0.nodes)
+  }
+
   claim if succeeds {
     every at, node in result.0.nodes {
       node.cost == cost(states[at]) and mirrors(node, moves(states[at]), states, result.0.kinds)
@@ -136,8 +143,10 @@ fn add_strays<State: Equal + Copy + Owned>(
   moves: [Move<State>],
   edges: [Edge],
 ) {
-  proved require are_distinct_strays(strays, from), edges.size == moves.size
-  claim are_distinct_strays(strays, from + 1) and (old strays).is_prefix_of(strays)
+  require edges.size == moves.size
+  spec were_distinct = are_distinct_strays(old strays, from)
+  claim (old strays).is_prefix_of(strays)
+  claim if were_distinct { are_distinct_strays(strays, from + 1) }
   claim every stray in strays[(old strays).size..] {
     stray.from == from
       and stands_for_stray(stray, moves)
@@ -150,7 +159,10 @@ fn add_strays<State: Equal + Copy + Owned>(
   }
 
   for index, move in moves {
-    invariant every stray in strays { stray.from < from or stray.index < index }
+    invariant if were_distinct {
+      are_distinct_strays(strays, from + 1)
+        and every stray in strays { stray.from < from or stray.index < index }
+    }
 
     if move.weight > 0 and edges[index].to is none {
       strays.push(StrayMove { kind: move.kind, from, index, to: move.to })

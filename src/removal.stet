@@ -11,10 +11,11 @@ import ./steps { Step, reaches, reaches_all }
 // always safe to remove them all.
 pub fn unnecessary_kinds(graph: MoveGraph) -> List<Text> {
   claim lists_unnecessary(graph, result)
+  claim if not has_repeat(graph.kinds) { not has_repeat(result) }
 
   var found = List<Text>()
   for at, kind in graph.kinds {
-    invariant not has_repeat(found)
+    invariant if not has_repeat(graph.kinds) { not has_repeat(found) }
     invariant every each in found {
       graph.kinds[..at].has(each) and loses_no_route(graph, [each])
     }
@@ -32,12 +33,13 @@ pub fn unnecessary_kinds(graph: MoveGraph) -> List<Text> {
 // Some of the `candidates` that can all be removed at once, and to which no other could be added.
 // Given a choice, it keeps the earlier kind, since authors tend to list their basic moves first.
 pub fn removable_together(graph: MoveGraph, candidates: [Text]) -> List<Text> {
-  proved require lists_unnecessary(graph, candidates)
-  claim are_removable_together(graph, result)
+  claim if lists_unnecessary(graph, candidates) { are_removable_together(graph, result) }
+  claim if not has_repeat(candidates) { not has_repeat(result) }
 
   var removed = List<Text>()
   for at, kind in reverse candidates {
-    invariant loses_no_route(graph, removed) and not has_repeat(removed)
+    invariant loses_no_route(graph, removed)
+    invariant if not has_repeat(candidates) { not has_repeat(removed) }
     invariant every each in removed { candidates[at..].has(each) }
     invariant every done in candidates[at..] {
       removed.has(done) or not loses_no_route(graph, [done] + removed)
@@ -85,10 +87,9 @@ fn split_steps(graph: MoveGraph, kinds: [Text]) -> (List<Step>, List<Step>) {
   (kept, lost)
 }
 
-// Whether `found` has each kind that can be removed alone, once, and nothing else.
+// Whether `found` has each kind that can be removed alone, and nothing else.
 pub spec fn lists_unnecessary(graph: MoveGraph, found: [Text]) -> Bool {
-  not has_repeat(found)
-    and (every kind in found { graph.kinds.has(kind) and loses_no_route(graph, [kind]) })
+  (every kind in found { graph.kinds.has(kind) and loses_no_route(graph, [kind]) })
     and every kind in graph.kinds {
       if loses_no_route(graph, [kind]) { found.has(kind) }
     }
@@ -97,7 +98,6 @@ pub spec fn lists_unnecessary(graph: MoveGraph, found: [Text]) -> Bool {
 // Whether these kinds can all be removed at once, and no other could be removed with them.
 pub spec fn are_removable_together(graph: MoveGraph, removed: [Text]) -> Bool {
   loses_no_route(graph, removed)
-    and not has_repeat(removed)
     and (every kind in removed { graph.kinds.has(kind) })
     and every kind in graph.kinds {
       removed.has(kind) or not loses_no_route(graph, [kind] + removed)

@@ -88,7 +88,9 @@ spec fn are_passed_back(links: [Step], goals: [u64]) -> Bool {
 
 // No link leads from a state that lacks a goal to one that has it, so no route does.
 proof fn no_goal_is_missed(links: [Step], first_goal: Int, goals: [u64], state: Int, bit: Int) {
-  require reach_themselves(first_goal, goals), are_passed_back(links, goals)
+  require goals.size <= Int.max_value(),
+    reach_themselves(first_goal, goals),
+    are_passed_back(links, goals)
   require 0 <= state < goals.size, 0 <= bit < 64, reaches(links, state, first_goal + bit)
   claim has_bit(goals[state], bit)
 
