@@ -12,6 +12,8 @@
 4. If I remove a kind that's called unnecessary, or all the kinds that are said to be removable together, every state can still reach all that it could before.
 5. An audit never comes out clean if some state can't be reached from another, or a move leads outside my states.
 6. A trap can't be left without going uphill and isn't a best solution, and no trap is missed.
+7. The printed report says what the audit found, so rules 4 to 6 also hold for someone who only reads that.
+8. Valid input is never refused, and no finding is listed twice.
 
 ## Other rules
 - A move of weight 0 is never proposed. It isn't checked, and it's no reversal, link or detour. Its kind is still listed.
@@ -21,4 +23,5 @@
 - A kind is only blamed for an uneven pair if its own moves between those two states are likelier one way than the other. The cause may still be another kind, whose moves change one state's total weight.
 - Traps are judged by the full costs, and not by the claimed changes.
 - Kinds are listed in the order that they first appear. Where either of two kinds could go, `removable_together` keeps the earlier.
-- Groups are listed in the order of their first states. The text shows the most biased states first.
+- Groups are listed in the order of their first states. The text shows the most biased states first, whether they gain or lose, and a tie goes to the earlier state.
+- The text lists every kind, however few examples are asked for.

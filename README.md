@@ -71,15 +71,30 @@ A finding gives a state as its position in your list, and a move as `moves(state
 An unnecessary kind may still speed a search up or lead out of traps, and removing it changes the other moves' chances, so audit again afterward. Uneven pairs matter to a sampler, and seldom to an optimizer. If your sampler applies a Hastings correction they're expected, and that correction isn't audited.
 
 ## Size
-40,320 tours with 2.3 million moves take about 3 seconds and 400 MB, and 362,880 tours with 26 million take about 40 seconds and 4 GB. Each kind adds a few passes over all the moves. Where most moves are one-way, finding unnecessary kinds is quadratic: a line of 100,000 states takes under a second, and a million take 45 seconds. More than 2^30 states or moves cause a panic.
+40,320 tours with 2.3 million moves take about 3 seconds and 350 MB, and 362,880 tours with 26 million take about 40 seconds and 3.5 GB. Each kind adds a few passes over all the moves. Where most moves are one-way, finding unnecessary kinds is quadratic: a line of 100,000 states takes under a second, and a million take 45 seconds. More than 2^30 states or moves cause a panic, where a move that has no route back counts twice.
 
 ## What's proved
-These hold for any report that `audit` returns:
-- A move between valid states is listed as a wrong cost exactly when its claimed change is wrong, and the listed numbers are right.
-- Such a move is listed as a missing reversal exactly when no move leads straight back.
-- Two states are listed as uneven exactly when their chances differ, with all moves to the same destination added together, and both fractions are right.
-- Removing any one unnecessary kind, or all that are removable together, leaves every state able to reach all that it could before.
+These hold whenever `audit` returns or fails:
+- **Input.** It's accepted exactly when it's valid and your functions don't fail. A `Problem` is one that the input really has, at the state that it names.
+- **Wrong costs.** A move between valid states is listed exactly when its claimed change is wrong, and the listed numbers are right.
+- **Stray moves.** A move that can be proposed is listed exactly when it leads outside your states, with its own kind and destination.
+- **Missing reversals.** A move between valid states is listed exactly when no move leads straight back.
+- **Uneven pairs.** Two states are listed exactly when their chances differ, with all moves to the same destination added together. Both fractions are right and in lowest terms, and two Fractions are `==` exactly when they're the same number.
+- **Groups.** The islands, unreachable groups, dead ends and traps are just those that the table above describes, with all their states and the right best costs.
+- **Traps.** A trap isn't a best solution, and every move out of it goes uphill. From any state, a search can get to a best one or into a listed trap without going uphill.
+- **Removal.** A kind is called unnecessary exactly when removing it leaves every state able to reach all that it could before. Removing all that are removable together loses no route either, and removing one more would.
+- **Verdicts.** `is_connected()` is true exactly when every state reaches every other. `is_clean()` is true exactly when that's so and there's no wrong cost, stray move, missing reversal or uneven pair.
+- None of those findings is listed twice.
 
-The proofs are about the move graph, for any graph. That the graph holds just what your functions return is proved for the states and functions in this project, which are Ints and lists of them, and assumes that the functions have no effects.
+### Where the proofs stop
+- Most are about the move graph, and hold for any graph. That the graph holds just what your functions return, and the rules on input and stray moves, are proved for the states and functions in this project, which are Ints and lists of them. They assume that the functions have no effects.
+- It isn't proved that `audit` ends, or that it never panics. Indexes and sums that aren't proved safe are checked at run time, and so is that the graph's moves lead to states and kinds that it has.
+- The claims of Stet's own std and graph packages are assumed.
 
-These are only tested, against slow and plain versions on generated searches: that no unnecessary kind is missed, stray moves, biased states, islands, unreachable groups, dead ends, traps, each kind's counts, and the verdicts. The wording, and which inputs `audit` refuses, are tested on examples. Indexes and sums that aren't proved safe are checked at run time.
+If your project runs `stet prove`, it proves some of this package's claims again, which takes up to half a minute the first time.
+
+### What's only tested
+- Biased states, each kind's counts, `faulty_kinds()` and the order of kinds are compared with slow and plain versions, as the proved findings are too. The generated searches have up to 90 states, whose values aren't their positions.
+- The printed report is compared line by line with the report's fields on those searches, and its headline and its advice on removal are tried against the search itself.
+- The wording of a `Problem`, that each of your functions is called once for each state, and which of two stand-ins is kept are tested on examples.
+- Scripts audit searches of up to 2.3 million moves, and import the package into a new project.
