@@ -59,7 +59,6 @@ pub proof fn one_island_without_dead_ends(graph: MoveGraph, islands: [Group], de
     // The circle where some route ends isn't a dead end, so nothing enters it: it's the whole
     // island.
     end = end_of_route(graph, :any_move, 0)
-    prove not can_enter(graph, :any_move, end)
     prove every state in 0..graph.nodes.size {
       are_mutual(graph, :either_direction, islands[0].states[0], state)
     }

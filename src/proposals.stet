@@ -72,6 +72,7 @@ pub fn missing_reversals(graph: MoveGraph, proposals: [Proposal]) -> List<Missin
         move.from < from or (move.from == from and move.index < index)
       }
 
+      // A state has a weight for `from` exactly if one of its moves leads there.
       proof finds_the_way_back(graph, proposals, from, index)
       if edge.to is some(to) and not proposals[to].weights.has(from) {
         found.push(MissingReversal { kind: graph.kinds[edge.kind], from, index, to })

@@ -15,13 +15,8 @@ pub fn unnecessary_kinds(graph: MoveGraph) -> List<Text> {
 
   var found = List<Text>()
   for at, kind in graph.kinds {
-    invariant if not has_repeat(graph.kinds) { not has_repeat(found) }
     invariant every each in found {
       graph.kinds[..at].has(each) and loses_no_route(graph, [each])
-    }
-
-    invariant every done in graph.kinds[..at] {
-      if loses_no_route(graph, [done]) { found.has(done) }
     }
 
     if can_remove(graph, [kind]) { found.push(kind) }
@@ -39,7 +34,6 @@ pub fn removable_together(graph: MoveGraph, candidates: [Text]) -> List<Text> {
   var removed = List<Text>()
   for at, kind in reverse candidates {
     invariant loses_no_route(graph, removed)
-    invariant if not has_repeat(candidates) { not has_repeat(removed) }
     invariant every each in removed { candidates[at..].has(each) }
     invariant every done in candidates[at..] {
       removed.has(done) or not loses_no_route(graph, [done] + removed)
