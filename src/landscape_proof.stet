@@ -47,6 +47,11 @@ proof fn ways_back_suffice(moves: MoveGraph, steps: [Step], circles: Circles, wa
   all = steps + ways_back
   prove has_same_routes(moves, :any_move, steps)
 
+  // Each step can be undone, by going round its circle or by its own way back.
+  prove every step in steps { reaches(all, step.1, step.0) } by {
+    if circles.labels[step.0] == circles.labels[step.1] { prove reaches(steps, step.1, step.0) }
+  }
+
   prove every from in 0..moves.nodes.size {
     every to in 0..moves.nodes.size {
       if has_step(moves, :either_direction, from, to) { reaches(all, from, to) }
