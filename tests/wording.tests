@@ -126,3 +126,14 @@ test "large counts have commas" {
       and 1,231 more
     """
 }
+
+test "a kind with a comma in its name isn't mistaken for two that are needed" {
+  var search = Search([0, 0, 0])
+  search.both_ways("swap", 0, 1)
+  search.both_ways("shift", 1, 2)
+  search.both_ways("swap, shift", 0, 0)
+  expect "{search.report()}".ends_with("""
+    Each unnecessary by itself: "swap, shift"
+    Removable together: "swap, shift"
+    """)
+}
