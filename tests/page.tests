@@ -1,5 +1,7 @@
 // Reads a printed report back, as a user would, and compares it with what the audit found.
 
+import json
+
 import moveaudit { Group, Report }
 import ./larger { Larger }
 import ./searches { Drawn, Search }
@@ -20,10 +22,32 @@ fn sections_of(page: Str) -> List<Section> {
   sections
 }
 
+// Splits off the kind that `text` begins with. It's in quotes, or else it runs up to a comma or a
+// colon, and a reader can't see any spaces around it.
+fn cut_kind(text: Str) -> (Text, Text) {
+  for end in 0..=text.size {
+    if text.slice(0, end) is some(start)
+        and start.ends_with(`"`)
+        and json.unquote(start) is some(kind) {
+      return (kind, text[end..])
+    }
+  }
+
+  end = text.find_in(ascii_set(",:")) else text.size
+  (text[..end].trim(), text[end..])
+}
+
 // The kinds that the line beginning with `label` names.
 fn kinds_after(page: Str, label: Str) -> List<Text> {
   line = page.lines().first_where(line => line.starts_with(label)) else return []
-  line.trim_prefix(label).split_text(", ").map(kind => "{kind}")
+  var kinds = List<Text>(), rest: Text = line.trim_prefix(label)
+  while not rest.is_empty() {
+    (kind, after) = cut_kind(rest)
+    kinds.push(kind)
+    rest = after.strip_prefix(", ") else break
+  }
+
+  kinds
 }
 
 fn counted(count: Int, noun: Str) -> Text {
@@ -170,4 +194,46 @@ test "the page is true of larger searches, and safe to trust" (larger: Larger) {
   search = larger.search()
   expect_true_page(search, 999)
   expect_safe_advice(search)
+}
+
+// Text that a kind's name could share with the page around it.
+table Scrap  | text: Str {
+  word       | "swap"
+  accented   | "é"
+  comma      | ", "
+  colon      | ": "
+  space      | " "
+  quote      | `"`
+  backslash  | `\`
+  line_break | "\n"
+  heading    | "Removable together"
+}
+
+// The kinds that begin the lines under the heading `title`.
+fn kinds_under(page: Str, title: Str) -> List<Text> {
+  section = sections_of(page).first_where(each => each.heading.starts_with(title)) else return []
+  section.lines.map(line => cut_kind(line).0)
+}
+
+test "the page names the right kinds, whatever they're called" (
+  drawn: Drawn,
+  scraps: [List<Scrap>; 3],
+) {
+  var search = drawn.search()
+  plain_names = search.kinds()
+  for edit moves in search.moves {
+    for edit move in moves {
+      at = plain_names.find(move.kind) else panic("every kind is listed")
+      move.kind = scraps[at].map(scrap => scrap.text).join("")
+    }
+  }
+
+  report = search.report()
+  page = report.describe(state => "s{state}", examples: 999)
+  expect kinds_after(page, "Each unnecessary by itself: ") == report.unnecessary_kinds
+  expect kinds_after(page, "Removable together: ") == report.removable_together
+  expect kinds_under(page, "Move kinds") == report.kinds.map(kind => kind.name)
+  expect kinds_under(page, "Wrong costs") == report.wrong_costs.map(move => move.kind)
+  expect kinds_under(page, "Moves to invalid") == report.stray_moves.map(move => move.kind)
+  expect kinds_under(page, "Missing reversals") == report.missing_reversals.map(move => move.kind)
 }
