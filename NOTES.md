@@ -25,3 +25,4 @@
 - Kinds are listed in the order that they first appear. Where either of two kinds could go, `removable_together` keeps the earlier.
 - Groups are listed in the order of their first states. The text shows the most biased states first, whether they gain or lose, and a tie goes to the earlier state.
 - The text lists every kind, however few examples are asked for.
+- The text puts a kind in quotes, as JSON would, if its name is empty, begins or ends with a space, or has a comma, a colon, a quote or a control character. A state is written just as it's named, even over several lines.

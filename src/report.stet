@@ -1,5 +1,7 @@
 part wording
 
+import json
+
 import ./bias { BiasedState }
 import ./costs { WrongCost }
 import ./kinds { KindSummary }

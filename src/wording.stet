@@ -28,8 +28,8 @@ pub fn Report.describe(self, name: fn(State) -> Text, examples: Size = 3) -> Tex
   page.section("Dead ends", @dead_ends, group => group_line(group, names))
   page.section("Local traps", @traps, group => group_line(group, names))
   if not @unnecessary_kinds.is_empty() {
-    page.lines.push("Each unnecessary by itself: {@unnecessary_kinds.join(", ")}")
-    page.lines.push("Removable together: {@removable_together.join(", ")}")
+    page.lines.push("Each unnecessary by itself: {kind_names(@unnecessary_kinds)}")
+    page.lines.push("Removable together: {kind_names(@removable_together)}")
   }
 
   page.lines.join("\n")
@@ -53,6 +53,16 @@ fn Page.section<T>(edit self, title: Str, findings: [T], line: fn(T) -> Text, li
   }
 }
 
+// A name is put in quotes if it could otherwise be read as another kind, as several or as none.
+fn kind_name(kind: Str) -> Text {
+  has_clear_ends = not kind.is_empty() and kind == kind.trim()
+  has_punctuation = kind.has(',') or kind.has(':') or kind.has('"')
+  if has_clear_ends and not has_punctuation and not kind.has_controls() { return kind }
+  json.quote(kind)
+}
+
+fn kind_names(kinds: [Text]) -> Text { kinds.map(kind => kind_name(kind)).join(", ") }
+
 fn kind_line(kind: KindSummary) -> Text {
   var counts: List<Text> = [kind.moves.with_noun("move", "moves")]
   for (count, one, many) in [
@@ -64,19 +74,20 @@ fn kind_line(kind: KindSummary) -> Text {
     if count > 0 { counts.push(count.with_noun(one, many)) }
   }
 
-  "{kind.name}: {if kind.is_faulty() { "FAULTY" } else { "ok" }}, {counts.join(", ")}"
+  "{kind_name(kind.name)}: {if kind.is_faulty() { "FAULTY" } else { "ok" }}, {counts.join(", ")}"
 }
 
 fn wrong_cost_line(move: WrongCost, names: [Text]) -> Text {
-  "{move.kind}: {names[move.from]} -> {names[move.to]} claims {move.claimed}, but is {move.actual}"
+  step = "{names[move.from]} -> {names[move.to]}"
+  "{kind_name(move.kind)}: {step} claims {move.claimed}, but is {move.actual}"
 }
 
 fn stray_line<State>(move: StrayMove<State>, names: [Text], name: fn(State) -> Text) -> Text {
-  "{move.kind}: {names[move.from]} -> {name(move.to)}"
+  "{kind_name(move.kind)}: {names[move.from]} -> {name(move.to)}"
 }
 
 fn reversal_line(move: MissingReversal, names: [Text]) -> Text {
-  "{move.kind}: {names[move.from]} -> {names[move.to]}"
+  "{kind_name(move.kind)}: {names[move.from]} -> {names[move.to]}"
 }
 
 fn uneven_line(pair: UnevenPair, names: [Text]) -> Text {
