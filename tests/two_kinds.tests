@@ -1,7 +1,7 @@
 // Follows the README's advice for a search that first picks one of two kinds evenly, and then one
 // of that kind's moves.
 
-import moveaudit { Move, audit }
+import moveaudit { Fraction, Move, audit }
 
 fn weigh(first: [Move<Int>], second: [Move<Int>]) -> List<Move<Int>> {
   first.map(move => Move { ..move, weight: second.size })
@@ -22,4 +22,17 @@ test "a state where one kind has no moves still has the other's checked" {
 
   expect report.wrong_costs.map(move => move.kind) == ["add"]
   expect report.is_connected()
+}
+
+type Count = Int where 0 <= it <= 5
+
+test "each move has an even share of its kind's half of the proposals" (a: Count, b: Count) {
+  first = List.filled_by(a, at => Move { kind: "first", to: 1 + at, cost_change: 0 })
+  second = List.filled_by(b, at => Move { kind: "second", to: 1 + a + at, cost_change: 0 })
+
+  // Nothing leads back to state 0, so each of its moves makes an uneven pair, which has its chance.
+  states = List.filled_by(1 + a + b, state => state)
+  report = audit(states, _ => 0, state => if state == 0 { weigh(first, second) } else { [] })
+  expect report.uneven_pairs.map(pair => pair.forward)
+    == first.map(_ => Fraction(1, 2 * a)) + second.map(_ => Fraction(1, 2 * b))
 }
