@@ -43,9 +43,9 @@ To mend it, give each end a second move that stays where it is. demo/ audits a s
 ## What you supply
 - **States:** every valid state, once. Any type will do that can be a Map's key and owns its data, so use Text and not Str.
 - **A cost:** an Int, worked out in full, where lower is better. Scale fractional costs to whole units.
-- **Moves:** all that your search may propose from a state. A move's chance is its share of the `weight` of that state's moves, and each weighs 1 unless you say otherwise.
+- **Moves:** all that your search may propose from a state. A move's chance is its share of the `weight` of that state's moves, and each weighs 1 unless you say otherwise. A move of weight 0 is never proposed, so it isn't checked and leads nowhere.
   - If your search turns down a proposal because it's invalid, list it as a move to the same state, with a change of 0.
-  - If it first picks one of two kinds evenly, and they have `a` and `b` moves here, give those moves the weights `b` and `a`.
+  - If it first picks one of two kinds evenly, and they have `a` and `b` moves here, give those moves the weights `b` and `a`. Where a kind has no moves, first give it one to the same state, or the other's would all weigh 0. If your search never picks such a kind, leave the weights at 1 there instead.
 
 `audit` fails with a `Problem` if there are no states, a state is repeated, a weight is negative, or one state's weights add up to more than an Int holds.
 

@@ -3,9 +3,14 @@
 
 import moveaudit { Fraction, Move, audit }
 
-fn weigh(first: [Move<Int>], second: [Move<Int>]) -> List<Move<Int>> {
-  first.map(move => Move { ..move, weight: second.size })
-    + second.map(move => Move { ..move, weight: first.size })
+fn weigh(state: Int, first: [Move<Int>], second: [Move<Int>]) -> List<Move<Int>> {
+  (firsts, seconds) = (or_stay(state, first), or_stay(state, second))
+  firsts.map(move => Move { ..move, weight: seconds.size })
+    + seconds.map(move => Move { ..move, weight: firsts.size })
+}
+
+fn or_stay(state: Int, moves: [Move<Int>]) -> List<Move<Int>> {
+  if moves.is_empty() { [Move { kind: "stay", to: state, cost_change: 0 }] } else { moves }
 }
 
 test "a state where one kind has no moves still has the other's checked" {
@@ -16,7 +21,7 @@ test "a state where one kind has no moves still has the other's checked" {
     [0, 1],
     items => items,
     items => {
-      if items == 0 { weigh([add], []) } else { weigh([], [drop]) }
+      if items == 0 { weigh(items, [add], []) } else { weigh(items, [], [drop]) }
     },
   )
 
@@ -32,7 +37,7 @@ test "each move has an even share of its kind's half of the proposals" (a: Count
 
   // Nothing leads back to state 0, so each of its moves makes an uneven pair, which has its chance.
   states = List.filled_by(1 + a + b, state => state)
-  report = audit(states, _ => 0, state => if state == 0 { weigh(first, second) } else { [] })
+  report = audit(states, _ => 0, state => if state == 0 { weigh(0, first, second) } else { [] })
   expect report.uneven_pairs.map(pair => pair.forward)
     == first.map(_ => Fraction(1, 2 * a)) + second.map(_ => Fraction(1, 2 * b))
 }
