@@ -1,0 +1,24 @@
+// Searches that can be made at any size, for test/growth.sh to count the work of auditing them.
+// Each function audits one that has 2^bits states, and returns its number of moves.
+
+import moveaudit { Move, audit }
+
+// A cost that's different for nearly every state.
+fn cost(state: Int) -> Int { Int((u64(state + 1) *% 0x9E3779B97F4A7C15) >> 34) }
+
+fn move(kind: Str, from: Int, to: Int, weight: Int = 1) -> Move<Int> {
+  Move { kind, to, cost_change: cost(to) - cost(from), weight }
+}
+
+fn count_audited(bits: Size, moves: fn(Int) -> List<Move<Int>>) -> Int {
+  audit(List.filled_by(1 << bits, state => state), cost, moves).kinds.sum(kind => kind.moves)
+}
+
+// Flips one bit, preferring a cheaper result, or starts again from state 0.
+fn flips_and_restart(bits: Size) -> Int {
+  count_audited(bits, from => {
+    flips = List.filled_by(bits, bit => from ^ (1 << bit))
+    flips.map(to => move("flip", from, to, weight: (1 << 30) - cost(to)))
+      + [move("restart", from, 0)]
+  })
+}
