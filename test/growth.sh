@@ -20,4 +20,12 @@ check() {
 }
 
 check 'flips_and_restart(BITS)'
+for layout in cube line; do
+  for weights in even by_cost; do
+    for hub in no_hub inward outward; do
+      check "shape(BITS, :$layout, :$weights, :$hub)"
+    done
+  done
+done
+
 exit $status

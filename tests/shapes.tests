@@ -22,3 +22,33 @@ fn flips_and_restart(bits: Size) -> Int {
       + [move("restart", from, 0)]
   })
 }
+
+// A state's neighbors are one bit away from it, or one step along a line.
+type Layout = cube | line
+type Weights = even | by_cost
+
+// Whether every state has a move to state 0, or state 0 has one to every state.
+type Hub = no_hub | inward | outward
+
+fn shape(bits: Size, layout: Layout, weights: Weights, hub: Hub) -> Int {
+  count_audited(bits, from => {
+    var moves = neighbors(bits, layout, from).map(to => move("step", from, to))
+    if hub is :inward { moves.push(move("restart", from, 0)) }
+    if hub is :outward and from == 0 {
+      moves.append(List.filled_by(1 << bits, to => move("scatter", from, to)))
+    }
+
+    if weights is :by_cost {
+      for edit each in moves { each.weight = (1 << 30) - cost(each.to) }
+    }
+
+    moves
+  })
+}
+
+fn neighbors(bits: Size, layout: Layout, state: Int) -> List<Int> {
+  match layout {
+    :cube => List.filled_by(bits, bit => state ^ (1 << bit))
+    :line => [state - 1, state + 1].filter(to => 0 <= to < (1 << bits))
+  }
+}
