@@ -27,7 +27,7 @@ pub fn biased_states(state_count: Size, pairs: [UnevenPair]) -> List<BiasedState
 
   var found = List<BiasedState>()
   for state, terms in gains {
-    (numerator, denominator) = add_up(terms)
+    (numerator, denominator) = add_up(terms.entry_list())
     if numerator.is_zero() { continue }
     gain = numerator.divide_to_float(denominator) else panic("a gain is under the number of states")
     found.push(BiasedState { state, is_favored: not numerator.negative, gain })
@@ -37,12 +37,19 @@ pub fn biased_states(state_count: Size, pairs: [UnevenPair]) -> List<BiasedState
 }
 
 // Returns the sum's numerator, and its denominator, which is positive and can outgrow any Int.
-fn add_up(terms: Terms) -> (Integer, Integer) {
-  var numerator = Integer.from_int(0), denominator = Integer.from_int(1)
-  for below, above in terms {
-    numerator = numerator.mul_int(below).add(denominator.mul(Integer.from_i128(above)))
-    denominator = denominator.mul_int(below)
-  }
+//
+// A state that many others lead to may have a term for each. Adding those one by one would go over
+// the whole of the growing sum each time, so each half is added up first.
+fn add_up(terms: [MapEntry<Int, i128>]) -> (Integer, Integer) {
+  decreases terms.size
 
-  (numerator, denominator)
+  match terms {
+    [] => (Integer.from_int(0), Integer.from_int(1))
+    [only] => (Integer.from_i128(only.value), Integer.from_int(only.key))
+    else => {
+      (a, b) = add_up(terms[..terms.size / 2])
+      (c, d) = add_up(terms[terms.size / 2..])
+      (a.mul(d).add(c.mul(b)), b.mul(d))
+    }
+  }
 }
