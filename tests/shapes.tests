@@ -52,3 +52,18 @@ fn neighbors(bits: Size, layout: Layout, state: Int) -> List<Int> {
     :line => [state - 1, state + 1].filter(to => 0 <= to < (1 << bits))
   }
 }
+
+// Adds one item to a set, or two that are next to each other. Its author forgot to take any out.
+fn only_adds(bits: Size) -> Int {
+  count_audited(bits, from => {
+    var moves = List<Move<Int>>()
+    for (kind, items) in [("add", 1), ("add two", 3)] {
+      for bit in 0..bits {
+        added = items << bit
+        if added < (1 << bits) and from & added == 0 { moves.push(move(kind, from, from | added)) }
+      }
+    }
+
+    moves
+  })
+}
