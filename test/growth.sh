@@ -35,4 +35,12 @@ for layout in cube line; do
 done
 
 check 'only_adds(BITS)' 12
+for layout in cube line; do
+  for span in 1 3; do
+    for is_needed in false true; do
+      check "one_way(BITS, :$layout, $span, $is_needed)" 12
+    done
+  done
+done
+
 exit $status

@@ -67,3 +67,20 @@ fn only_adds(bits: Size) -> Int {
     moves
   })
 }
+
+// Steps that only lead to higher states, and a shortcut that takes `span` of them at once. If it
+// `is_needed`, it's the only way out of state 0.
+fn one_way(bits: Size, layout: Layout, span: Size, is_needed: Bool) -> Int {
+  count_audited(bits, from => {
+    var moves = steps_up(bits, layout, from).map(to => move("step", from, to))
+    var end = from
+    for _ in 0..span { end = steps_up(bits, layout, end).last() else end }
+    moves.push(move("shortcut", from, end))
+    if is_needed and from == 0 { moves.retain(each => each.kind == "shortcut") }
+    moves
+  })
+}
+
+fn steps_up(bits: Size, layout: Layout, state: Int) -> List<Int> {
+  neighbors(bits, layout, state).filter(to => to > state)
+}
