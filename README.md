@@ -71,7 +71,11 @@ A finding gives a state as its position in your list, and a move as `moves(state
 An unnecessary kind may still speed a search up or lead out of traps, and removing it changes the other moves' chances, so audit again afterward. Uneven pairs matter to a sampler, and seldom to an optimizer. If your sampler applies a Hastings correction they're expected, and that correction isn't audited.
 
 ## Size
-40,320 tours with 2.3 million moves take about 3 seconds and 350 MB, and 362,880 tours with 26 million take about 40 seconds and 3.5 GB. Each kind adds a few passes over all the moves. Where most moves are one-way, finding unnecessary kinds is quadratic: a line of 100,000 states takes under a second, and a million take 45 seconds. More than 2^30 states or moves cause a panic, where a move that has no route back counts twice.
+40,320 tours with 2.3 million moves take about 3 seconds and 350 MB, and 362,880 tours with 26 million take about 40 seconds and 3.5 GB. More than 2^30 states or moves cause a panic, where a move that has no route back counts twice.
+
+Finding unnecessary kinds can take much longer in two cases:
+- **Hundreds of kinds.** Each adds a few passes over all the moves. A million moves take half a second as one kind, and 20 seconds as 1,000 kinds. So keep a move's arguments out of its kind's name.
+- **One-way moves whose detours are long.** The time is then quadratic. A one-way line with leaps of half its length takes under a second for 100,000 states, and 45 seconds for a million.
 
 ## What's proved
 These hold whenever `audit` returns or fails:

@@ -51,7 +51,7 @@ pub fn circles_of(state_count: Size, steps: [Step]) -> Circles {
   Circles { count: search.closed_count, labels }
 }
 
-fn graph_of(state_count: Size, steps: [Step]) -> Graph {
+pub fn graph_of(state_count: Size, steps: [Step]) -> Graph {
   claim result.node_count == state_count and is_graph_of(result, steps)
 
   Graph.from_edges(state_count, steps) else panic("there are at most 2^30 states and steps")

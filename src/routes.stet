@@ -1,12 +1,15 @@
 // Answers many questions of the form "can this state reach that one?" at once.
 //
 // A search for each would be too slow. So states that can all reach each other are first merged
-// into one circle, which answers most questions in linear time. The rest take a pass over the graph
-// for every 64 circles.
+// into one circle, which answers most questions in linear time. Of the rest, those that have a
+// short route are answered by a short search. The others take a pass over the graph for every 64
+// circles.
 
 part routes_proof
 
-import ./circles { Circles, are_circles, circles_of }
+import graph { Graph }
+
+import ./circles { Circles, are_circles, circles_of, graph_of }
 import ./steps { Step, are_within, reaches, reaches_all, stays_inside }
 
 // Whether `steps` give each of the `trips` a route from its first state to its second.
@@ -44,11 +47,14 @@ fn has_one_way_routes(state_count: Size, links: [Step], trips: [Step]) -> Bool {
   claim result == reaches_all(links, trips)
 
   by_goal = trips.sorted_by(((_, to)) => to)
-  var done: Size = 0
+  sources = graph_of(state_count, links.map(((from, to)) => (to, from)))
+  var known_goals = List.filled_by(state_count, state => state), done: Size = 0
   while done < by_goal.size {
     invariant done <= by_goal.size and reaches_all(links, by_goal[..done])
+    invariant are_known_goals(links, known_goals)
 
-    first_goal = by_goal[done].1
+    done += count_short_trips(links, sources, by_goal[done..], edit known_goals)
+    (_, first_goal) = by_goal.get(done) else break
     goals = goals_reached(state_count, links, first_goal)
     while by_goal.get(done) is some((from, to)) and 0 <= to - first_goal < 64 {
       prove if reaches(links, from, to) { has_bit(goals[from], to - first_goal) } by {
@@ -61,6 +67,57 @@ fn has_one_way_routes(state_count: Size, links: [Step], trips: [Step]) -> Bool {
   }
 
   true
+}
+
+// Searches back from each trip's goal, nearest states first, and returns how many of the trips have
+// been given a route by the time that one hasn't. `sources` has the states that link to each state,
+// and `known_goals` has a goal that each state was found to reach.
+fn count_short_trips(
+  links: [Step],
+  sources: Graph,
+  trips: [Step],
+  edit known_goals: List<Int>,
+) -> Size {
+  proved require are_sources(links, sources), are_known_goals(links, known_goals)
+  claim result <= trips.size and reaches_all(links, trips[..result])
+  claim are_known_goals(links, known_goals)
+
+  // A search gives up once it has cost as much as its goal's share of a pass. That answers for 64
+  // goals, and follows a link about four times as fast.
+  share = (sources.node_count + links.size) / (64 * 4)
+  var queue = List<Int>(), next: Size = 0, steps_left = 0
+  for at, (from, goal) in trips {
+    invariant reaches_all(links, trips[..at]) and are_known_goals(links, known_goals)
+    invariant every state in queue { reaches(links, state, queue[0]) }
+
+    if queue.first() != goal {
+      queue = [goal]
+      next = 0
+      steps_left = share
+    }
+
+    while known_goals[from] != goal {
+      invariant are_known_goals(links, known_goals) and queue.first() == goal
+      invariant every state in queue { reaches(links, state, goal) }
+      decreases steps_left + queue.size - next
+
+      state = queue.get(next) else return at
+      next += 1
+      steps_left -= sources.successors(state).size
+      if steps_left < 0 { return at }
+      for source in sources.successors(state) {
+        invariant are_known_goals(links, known_goals) and queue.first() == goal
+        invariant every each in queue { reaches(links, each, goal) }
+
+        if known_goals[source] != goal {
+          known_goals[source] = goal
+          queue.push(source)
+        }
+      }
+    }
+  }
+
+  trips.size
 }
 
 // Returns a word for each state, whose bit n is set if it can reach the state `first_goal + n`.

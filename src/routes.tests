@@ -36,7 +36,12 @@ test "it agrees with a plain search on more than 64 states" (seed: u64) {
     }
   }
 
-  expect has_routes(count, steps, possible)
+  // Spare states make a pass cost more, so the short searches go further before they give up.
   rng.shuffle(edit impossible)
-  for trip in impossible.first_items(5) { expect not has_routes(count, steps, possible + [trip]) }
+  for padded in [count, 20 * count] {
+    expect has_routes(padded, steps, possible)
+    for trip in impossible.first_items(5) {
+      expect not has_routes(padded, steps, possible + [trip])
+    }
+  }
 }

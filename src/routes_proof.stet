@@ -53,6 +53,18 @@ spec fn are_in_order(links: [Step]) -> Bool {
   }
 }
 
+// ## Short routes
+
+spec fn are_sources(links: [Step], sources: Graph) -> Bool {
+  every to in 0..sources.node_count {
+    every from in sources.successors(to) { links.has((Int(from), to)) }
+  }
+}
+
+spec fn are_known_goals(links: [Step], goals: [Int]) -> Bool {
+  every state, goal in goals { reaches(links, state, goal) }
+}
+
 // ## The words of goals
 
 spec fn is_true_word(links: [Step], first_goal: Int, state: Int, word: u64) -> Bool {
