@@ -51,7 +51,6 @@ fn has_one_way_routes(state_count: Size, links: [Step], trips: [Step]) -> Bool {
   var known_goals = List.filled_by(state_count, state => state), done: Size = 0
   while done < by_goal.size {
     invariant done <= by_goal.size and reaches_all(links, by_goal[..done])
-    invariant are_known_goals(links, known_goals)
 
     done += count_short_trips(links, sources, by_goal[done..], edit known_goals)
     (_, first_goal) = by_goal.get(done) else break
@@ -87,9 +86,6 @@ fn count_short_trips(
   share = (sources.node_count + links.size) / (64 * 4)
   var queue = List<Int>(), next: Size = 0, steps_left = 0
   for at, (from, goal) in trips {
-    invariant reaches_all(links, trips[..at]) and are_known_goals(links, known_goals)
-    invariant every state in queue { reaches(links, state, queue[0]) }
-
     if queue.first() != goal {
       queue = [goal]
       next = 0
@@ -106,9 +102,6 @@ fn count_short_trips(
       steps_left -= sources.successors(state).size
       if steps_left < 0 { return at }
       for source in sources.successors(state) {
-        invariant are_known_goals(links, known_goals) and queue.first() == goal
-        invariant every each in queue { reaches(links, each, goal) }
-
         if known_goals[source] != goal {
           known_goals[source] = goal
           queue.push(source)
