@@ -4,6 +4,7 @@
 - **Reachable from where?** SPEC.md names no starting state. So a kind is only called unnecessary if every state can still reach all that it could before. A search that always starts in one state may need fewer kinds than that.
 - **Biased under which acceptance rule?** SPEC.md gives none. So any difference between a forward and a reverse probability is reported, which is what plain Metropolis acceptance needs. A sampler that applies a Hastings correction is reported too, and the correction isn't audited.
 - **Is a plateau a trap?** Only if every way off it goes uphill. A search that refuses moves of equal cost can also stop on a plateau that isn't reported.
+- **Should kinds that undo each other be blamed together?** Each kind is judged by its own moves. So if "add" and "drop" balance each other, and a third kind makes the same two states uneven, all three are called faulty. Blaming fewer would need the author to say which kinds undo which.
 
 ## Rules that must always hold
 1. A move is reported for a wrong cost exactly when its claimed change differs from the full costs, however large they are.

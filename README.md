@@ -78,10 +78,10 @@ Finding unnecessary kinds can take much longer in two cases:
 - **One-way moves whose detours are long.** The time is then quadratic. A one-way line with leaps of half its length takes under a second for 100,000 states, and 45 seconds for a million.
 
 ## What's proved
-These hold whenever `audit` returns or fails:
+These hold whenever `audit` returns or fails. A move of weight 0 doesn't count as a move in any of them.
 - **Input.** It's accepted exactly when it's valid and your functions don't fail. A `Problem` is one that the input really has, at the state that it names.
 - **Wrong costs.** A move between valid states is listed exactly when its claimed change is wrong, and the listed numbers are right.
-- **Stray moves.** A move that can be proposed is listed exactly when it leads outside your states, with its own kind and destination.
+- **Stray moves.** A move is listed exactly when it leads outside your states, with its own kind and destination.
 - **Missing reversals.** A move between valid states is listed exactly when no move leads straight back.
 - **Uneven pairs.** Two states are listed exactly when their chances differ, with all moves to the same destination added together. Both fractions are right and in lowest terms, and two Fractions are `==` exactly when they're the same number.
 - **Groups.** The islands, unreachable groups, dead ends and traps are just those that the table above describes, with all their states and the right best costs.
@@ -91,7 +91,7 @@ These hold whenever `audit` returns or fails:
 - None of those findings is listed twice.
 
 ### Where the proofs stop
-- Most are about the move graph, and hold for any graph. That the graph holds just what your functions return, and the rules on input and stray moves, are proved for the states and functions in this project, which are Ints and lists of them. They assume that the functions have no effects.
+- All of that is proved for states that are Ints, with any cost and move functions that have no effects. For other states or functions, what's found in the move graph is still proved. But it's then only tested that the graph holds just what your functions return, and that input and stray moves are judged rightly.
 - It isn't proved that `audit` ends, or that it never panics. Indexes and sums that aren't proved safe are checked at run time, and so is that the graph's moves lead to states and kinds that it has.
 - The claims of Stet's own std and graph packages are assumed.
 
@@ -99,6 +99,7 @@ If your project runs `stet prove`, it proves some of this package's claims again
 
 ### What's only tested
 - Biased states, each kind's counts, `faulty_kinds()` and the order of kinds are compared with slow and plain versions, as the proved findings are too. The generated searches have up to 90 states, whose values aren't their positions.
-- The printed report is compared line by line with the report's fields on those searches, and its headline and its advice on removal are tried against the search itself.
+- The printed report is compared line by line with the report's fields on those searches, and its headline and its advice on removal are tried against the search itself. Kinds with awkward names are read back from it.
 - The wording of a `Problem`, that each of your functions is called once for each state, and which of two stand-ins is kept are tested on examples.
-- Scripts audit searches of up to 2.3 million moves, and import the package into a new project.
+- The advice above on weighing two kinds is compared with the chances that it should give.
+- Scripts audit searches of up to 2.3 million moves, check on about twenty shapes that the work grows little faster than the moves, and import the package into a new project.
