@@ -1,10 +1,7 @@
 # Notes
 
 ## Open questions
-- **Reachable from where?** SPEC.md names no starting state. So a kind is only called unnecessary if every state can still reach all that it could before. A search that always starts in one state may need fewer kinds than that.
-- **Biased under which acceptance rule?** SPEC.md gives none. So any difference between a forward and a reverse probability is reported, which is what plain Metropolis acceptance needs. A sampler that applies a Hastings correction is reported too, and the correction isn't audited.
-- **Is a plateau a trap?** Only if every way off it goes uphill. A search that refuses moves of equal cost can also stop on a plateau that isn't reported.
-- **Should kinds that undo each other be blamed together?** Each kind is judged by its own moves. So if "add" and "drop" balance each other, and a third kind makes the same two states uneven, all three are called faulty. Blaming fewer would need the author to say which kinds undo which.
+- **Is an Int enough for a target weight?** The ticket only says "whole". So a target weight is an Int, as a move's weight is, and so are both parts of an acceptance. One state can then be at most about 2^63 times as likely as another, which limits how cold an exact temperature can be. All that's worked out from them has no limit.
 
 ## Rules that must always hold
 1. A move is reported for a wrong cost exactly when its claimed change differs from the full costs, however large they are.
@@ -15,15 +12,32 @@
 6. A trap can't be left without going uphill and isn't a best solution, and no trap is missed.
 7. The printed report says what the audit found, so rules 4 to 6 also hold for someone who only reads that.
 8. Valid input is never refused, and no finding is listed twice.
+9. A sampler's balance, and whether it keeps its target, are decided exactly, however large the numbers.
+10. A sampler is never called clean unless, from any start, its chance of being in each state tends to the target share.
+11. A program that only uses `audit` builds unchanged, gets the same answers and is no slower for there being an `audit_sampler`.
+
+Rules 2 and 3 are about `audit` alone. In rules 4 to 6, a sampler's move that's never accepted leads nowhere.
 
 ## Other rules
+- Reachability is from every state, and not from one start.
+- A plateau is a trap only if every exit is uphill.
 - A move of weight 0 is never proposed. It isn't checked, and it's no reversal, link or detour. Its kind is still listed.
 - A stray move takes its share of its state's proposals, and counts as staying put. Its cost isn't checked, since the cost function is only called on valid states.
 - A move to the same state is its own reversal, and has to claim a change of 0.
 - A missing reversal is also an uneven pair, whose reverse chance is 0.
-- A kind is only blamed for an uneven pair if its own moves between those two states are likelier one way than the other. The cause may still be another kind, whose moves change one state's total weight.
+- Each kind is judged by its own moves. It's only blamed for an uneven pair if its own moves between those two states are likelier one way than the other.
 - Traps are judged by the full costs, and not by the claimed changes.
 - Kinds are listed in the order that they first appear. Where either of two kinds could go, `removable_together` keeps the earlier.
 - Groups are listed in the order of their first states. The text shows the most biased states first, whether they gain or lose, and a tie goes to the earlier state.
 - The text lists every kind, however few examples are asked for.
 - The text puts a kind in quotes, as JSON would, if its name is empty, begins or ends with a space, or has a comma, a colon, a quote or a control character. A state is written just as it's named, even over several lines.
+
+### Samplers
+- A target weight under 1 is refused, and so is a proposed move whose acceptance is outside 0 to 1 or has a denominator under 1. The acceptance of a move of weight 0 isn't looked at.
+- A move with acceptance 0 takes its share of the proposals, counts among its kind's moves, and has its cost checked if its destination is valid. It isn't stray, and is no link, detour or exit from a trap.
+- A Hastings acceptance goes by what's proposed, even if that's never accepted.
+- Staying put is a round trip of length 1, whether a move is turned down, strays or leads to the same state, or the state has no moves.
+- A sampler is clean exactly when it has no wrong cost or stray move, every state reaches every other, the target is kept and the period is 1. It may have unbalanced pairs.
+- A kind is only blamed for an unbalanced pair if the target isn't kept, and its own flows across that pair differ.
+- Long-run shares are right to 0.000000001. They're left out if some state can't reach another, or if there are over 2,048 states and the target isn't kept.
+- The text shows the largest gaps between a long-run share and its target first. Gaps that only rounding tells apart are a tie, which goes to the earlier state.
