@@ -13,6 +13,8 @@ import ./src/move_graph
 import ./src/proposals
 import ./src/removal
 import ./src/report
+import ./src/sampler
+import ./src/sampler_report
 
 pub type Move<State> = move_graph.Move<State>
 pub type Problem = move_graph.Problem
@@ -25,6 +27,11 @@ pub type UnevenPair = proposals.UnevenPair
 pub type Fraction = fraction.Fraction
 pub type BiasedState = bias.BiasedState
 pub type Group = landscape.Group
+
+pub type SamplerMove<State> = sampler.SamplerMove<State>
+pub type Acceptance = sampler.Acceptance
+pub type SamplerProblem = sampler.SamplerProblem
+pub type SamplerReport<State> = sampler_report.SamplerReport<State>
 
 // Builds the graph of all the moves between `states`, and reports what's wrong with it.
 //
@@ -106,6 +113,36 @@ pub fn audit<State: Key + Copy + Owned, E>(
     unreachable,
     dead_ends,
     traps,
+    unnecessary_kinds: unnecessary,
+    removable_together: removal.removable_together(graph, unnecessary),
+  }
+}
+
+// Audits a sampler, which proposes a move by weight and then accepts it or stays put, against the
+// distribution that it aims at.
+//
+// A state's target share is its `target_weight` over the total of them all. That function is called
+// as the others are, and the rest is as in `audit`.
+pub fn audit_sampler<State: Key + Copy + Owned, E>(
+  states: [State],
+  cost: fn(State) -> Int fails E,
+  target_weight: fn(State) -> Int fails E,
+  moves: fn(State) -> List<SamplerMove<State>> fails E,
+) -> SamplerReport<State> fails Problem | SamplerProblem | E {
+  (chain, stray_moves) = sampler.build(states, cost, target_weight, moves)
+  wrong_costs = costs.wrong_costs(chain.proposed)
+  graph = chain.accepted()
+  (islands, unreachable, dead_ends) = landscape.separate_groups(graph)
+  unnecessary = removal.unnecessary_kinds(graph)
+  SamplerReport {
+    states,
+    best_cost: landscape.best_cost(graph),
+    wrong_costs,
+    stray_moves,
+    islands,
+    unreachable,
+    dead_ends,
+    traps: landscape.traps(graph),
     unnecessary_kinds: unnecessary,
     removable_together: removal.removable_together(graph, unnecessary),
   }

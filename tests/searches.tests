@@ -25,7 +25,7 @@ pub fn Search.states(self) -> List<Int> { List.filled_by(@costs.size, state => s
 
 pub fn Search.name(self, position: Int) -> Int { @names.get(position) else position }
 
-fn Search.position(self, name: Int) -> Int { @names.find(name) else name }
+pub fn Search.position(self, name: Int) -> Int { @names.find(name) else name }
 
 // Shuffles the names of the states and the strays, so that mistaking a state for its position gives
 // a wrong answer.

@@ -1,0 +1,120 @@
+// Samplers for the tests to audit, written out as tables by position, as searches are.
+
+import random
+
+import moveaudit { Acceptance, Move, SamplerMove, SamplerReport, audit_sampler }
+import ./searches { Search }
+
+// `acceptances` has an item for each of the search's moves.
+pub data Sampler { search: Search, targets: List<Int>, acceptances: List<List<Acceptance>> }
+
+// A sampler that has a state for each target weight, costs of 0, and no moves yet.
+pub fn Sampler.new(targets: [Int]) -> Sampler {
+  Sampler { search: Search(targets.map(_ => 0)), targets, acceptances: targets.map(_ => []) }
+}
+
+// Adds a move whose cost change is right, or is 0 if it leads outside the states.
+pub fn Sampler.add(
+  edit self,
+  kind: Str,
+  from: Int,
+  to: Int,
+  weight: Int = 1,
+  accept: (Int, Int) = (1, 1),
+) {
+  cost_change = if @search.costs.get(to) is some(cost) { cost - @search.costs[from] } else { 0 }
+  @search.moves[from].push(Move { kind, to, cost_change, weight })
+  @acceptances[from].push(Acceptance(accept.0, accept.1))
+}
+
+pub fn Sampler.states(self) -> List<Int> { @search.states() }
+
+pub fn Sampler.moves(self, from: Int) -> List<SamplerMove<Int>> {
+  List.filled_by(@search.moves[from].size, index => {
+    Move { kind, to, cost_change, weight } = @search.moves[from][index]
+    SamplerMove { kind, to, cost_change, weight, acceptance: @acceptances[from][index] }
+  })
+}
+
+pub fn Sampler.report(self) -> SamplerReport<Int> {
+  search = @search
+  audit_sampler(
+    search.states().map(position => search.name(position)),
+    state => search.costs[search.position(state)],
+    state => @targets[search.position(state)],
+    state => {
+      @moves(search.position(state)).map(move => SamplerMove { ..move, to: search.name(move.to) })
+    },
+  )
+}
+
+// The same search, without proposing the moves that are never accepted.
+pub fn Sampler.accepted(self) -> Search {
+  var search = copy @search
+  for from, acceptances in @acceptances {
+    for index, acceptance in acceptances {
+      if acceptance.numerator == 0 { search.moves[from][index].weight = 0 }
+    }
+  }
+
+  search
+}
+
+// The ticket's case 1. The moves from the two ends have the acceptance `at_ends`.
+pub fn line_of_four(at_ends: (Int, Int)) -> Sampler {
+  var sampler = Sampler([1, 1, 1, 1])
+  for from in 0..4 {
+    accept = if from == 0 or from == 3 { at_ends } else { (1, 1) }
+    if from > 0 { sampler.add("left", from, from - 1, accept: accept) }
+    if from < 3 { sampler.add("right", from, from + 1, accept: accept) }
+  }
+
+  sampler
+}
+
+// The ticket's case 2. The move up from the last state has the acceptance `past_top`.
+pub fn ladder(past_top: (Int, Int)) -> Sampler {
+  var sampler = Sampler([4, 2, 1])
+  sampler.search.costs = [0, 1, 2]
+  for from in 0..3 {
+    sampler.add("down", from, from - 1, accept: if from == 0 { (0, 1) } else { (1, 1) })
+    sampler.add("up", from, from + 1, accept: if from == 2 { past_top } else { (1, 2) })
+  }
+
+  sampler
+}
+
+// The ticket's case 4.
+pub fn refused_flip() -> Sampler {
+  var sampler = Sampler([1, 1])
+  sampler.search.costs = [0, 1]
+  sampler.add("flip", 0, 1, accept: (0, 1))
+  sampler.search.moves[0][0].cost_change = 5
+  sampler.add("flip", 1, 0)
+  sampler
+}
+
+// With few values flows are often equal, and with huge ones their products fit no fixed size.
+type Numbers = ones | few | huge
+
+fn Numbers.draw(self, edit rng: random.Rng) -> Int {
+  match self {
+    :ones => 1
+    :few => rng.between(1, 3)
+    :huge => Int.max_value() - rng.below(3)
+  }
+}
+
+// How to make a sampler of a generated search.
+pub data Odds { targets: Numbers, acceptances: Numbers, refuses_some: Bool, seed: u64 }
+
+pub fn Odds.sampler(self, search: Search) -> Sampler {
+  var rng = random.new(@seed)
+  targets = search.costs.map(_ => @targets.draw(edit rng))
+  acceptances = search.moves.map(moves => moves.map(_ => {
+    (a, b) = (@acceptances.draw(edit rng), @acceptances.draw(edit rng))
+    Acceptance(if @refuses_some and rng.chance(0.2) { 0 } else { min(a, b) }, max(a, b))
+  }))
+
+  Sampler { search, targets, acceptances }
+}
