@@ -5,12 +5,14 @@ pub module
 
 import ./src/bias
 import ./src/costs
+import ./src/flows
 import ./src/fraction
 import ./src/harm
 import ./src/kinds
 import ./src/landscape
 import ./src/move_graph
 import ./src/proposals
+import ./src/ratio
 import ./src/removal
 import ./src/report
 import ./src/sampler
@@ -32,6 +34,8 @@ pub type SamplerMove<State> = sampler.SamplerMove<State>
 pub type Acceptance = sampler.Acceptance
 pub type SamplerProblem = sampler.SamplerProblem
 pub type SamplerReport<State> = sampler_report.SamplerReport<State>
+pub type UnbalancedPair = flows.UnbalancedPair
+pub type BigFraction = ratio.BigFraction
 
 // Builds the graph of all the moves between `states`, and reports what's wrong with it.
 //
@@ -131,6 +135,7 @@ pub fn audit_sampler<State: Key + Copy + Owned, E>(
 ) -> SamplerReport<State> fails Problem | SamplerProblem | E {
   (chain, stray_moves) = sampler.build(states, cost, target_weight, moves)
   wrong_costs = costs.wrong_costs(chain.proposed)
+  unbalanced_pairs = flows.unbalanced_pairs(chain)
   graph = chain.accepted()
   (islands, unreachable, dead_ends) = landscape.separate_groups(graph)
   unnecessary = removal.unnecessary_kinds(graph)
@@ -139,6 +144,7 @@ pub fn audit_sampler<State: Key + Copy + Owned, E>(
     best_cost: landscape.best_cost(graph),
     wrong_costs,
     stray_moves,
+    unbalanced_pairs,
     islands,
     unreachable,
     dead_ends,

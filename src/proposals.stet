@@ -41,7 +41,7 @@ fn proposal_of(node: Node) -> Proposal {
   Proposal { weights, total: max(node.total_weight, 1) }
 }
 
-fn Proposal.weight_to(self, to: Size) -> Int { @weights.get(to) else 0 }
+pub fn Proposal.weight_to(self, to: Size) -> Int { @weights.get(to) else 0 }
 
 fn Proposal.chance_of(self, to: Size) -> Fraction { Fraction(@weight_to(to), @total) }
 

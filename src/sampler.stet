@@ -1,5 +1,7 @@
 // A sampler's move graph, with the target that it aims at and each move's chance of being accepted.
 
+import big { Integer }
+
 import ./move_graph { Edge, Move, MoveGraph, Node, Problem, StrayMove }
 
 // The chance that a move is accepted once it's proposed. It needn't be in lowest terms.
@@ -92,6 +94,13 @@ fn as_proposals<State: Owned>(take moves: List<SamplerMove<State>>) -> List<Move
   }
 
   found
+}
+
+// The sum of the target weights, which may not fit in an Int.
+pub fn Sampler.total_target(self) -> Integer {
+  var total: i128 = 0
+  for weight in @target_weights { total += weight }
+  Integer.from_i128(total)
 }
 
 // The graph of the steps that the sampler can take. A move that's never accepted leads nowhere.

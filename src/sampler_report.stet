@@ -1,4 +1,5 @@
 import ./costs { WrongCost }
+import ./flows { UnbalancedPair }
 import ./landscape { Group }
 import ./move_graph { StrayMove }
 
@@ -9,6 +10,7 @@ pub data SamplerReport<State> {
   best_cost: Int,
   wrong_costs: List<WrongCost>,
   stray_moves: List<StrayMove<State>>,
+  unbalanced_pairs: List<UnbalancedPair>,
   islands: List<Group>,
   unreachable: List<Group>,
   dead_ends: List<Group>,

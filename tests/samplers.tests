@@ -3,6 +3,7 @@
 import random
 
 import moveaudit { Acceptance, Move, SamplerMove, SamplerReport, audit_sampler }
+import ./exact { Exact }
 import ./searches { Search }
 
 // `acceptances` has an item for each of the search's moves.
@@ -60,6 +61,32 @@ pub fn Sampler.accepted(self) -> Search {
   search
 }
 
+pub fn Sampler.target_share(self, state: Int) -> Exact {
+  Exact(@targets[state]).over(exact.sum(@targets.map(weight => Exact(weight))))
+}
+
+// The chance that `from` proposes a move to `to` that passes `keep`, and accepts it.
+pub fn Sampler.chance(self, from: Int, to: Int, keep: fn(Text) -> Bool) -> Exact {
+  total = @search.moves[from].sum(move => move.weight)
+  var chance = Exact(0)
+  for index, move in @search.moves[from] {
+    if move.to == to and move.weight > 0 and keep(move.kind) {
+      Acceptance { numerator, denominator } = @acceptances[from][index]
+      chance = chance.plus(Exact(move.weight, total).times(Exact(numerator, denominator)))
+    }
+  }
+
+  chance
+}
+
+// The flow between each two states by the kinds that pass `keep`, as `[from][to]`.
+pub fn Sampler.flows(self, keep: fn(Text) -> Bool) -> List<List<Exact>> {
+  @states().map(from => {
+    share = @target_share(from)
+    @states().map(to => share.times(@chance(from, to, keep)))
+  })
+}
+
 // The ticket's case 1. The moves from the two ends have the acceptance `at_ends`.
 pub fn line_of_four(at_ends: (Int, Int)) -> Sampler {
   var sampler = Sampler([1, 1, 1, 1])
@@ -84,6 +111,13 @@ pub fn ladder(past_top: (Int, Int)) -> Sampler {
   sampler
 }
 
+// The ticket's case 3.
+pub fn turns(accept: (Int, Int)) -> Sampler {
+  var sampler = Sampler([1, 1, 1])
+  for from in 0..3 { sampler.add("turn", from, (from + 1) % 3, accept: accept) }
+  sampler
+}
+
 // The ticket's case 4.
 pub fn refused_flip() -> Sampler {
   var sampler = Sampler([1, 1])
@@ -91,6 +125,30 @@ pub fn refused_flip() -> Sampler {
   sampler.add("flip", 0, 1, accept: (0, 1))
   sampler.search.moves[0][0].cost_change = 5
   sampler.add("flip", 1, 0)
+  sampler
+}
+
+// A line whose moves lead to the same state where they would leave it. `weights` gives those of a
+// state's moves down and up.
+pub fn drift(count: Size, weights: fn(Int) -> (Int, Int)) -> Sampler {
+  var sampler = Sampler(List.filled(count, 1))
+  for from in 0..count {
+    (down, up) = weights(from)
+    sampler.add("down", from, max(from - 1, 0), weight: down)
+    sampler.add("up", from, min(from + 1, count - 1), weight: up)
+  }
+
+  sampler
+}
+
+// The ticket's case 6. The flip from state 1 has the acceptance `back`.
+pub fn near_twins(back: (Int, Int)) -> Sampler {
+  var sampler = Sampler([1 << 62, (1 << 62) + 1])
+  for from in 0..2 {
+    sampler.add("flip", from, 1 - from, accept: if from == 1 { back } else { (1, 1) })
+    sampler.add("rest", from, from)
+  }
+
   sampler
 }
 
