@@ -16,6 +16,7 @@ import ./src/ratio
 import ./src/removal
 import ./src/report
 import ./src/sampler
+import ./src/sampler_kinds
 import ./src/sampler_report
 
 pub type Move<State> = move_graph.Move<State>
@@ -34,6 +35,7 @@ pub type SamplerMove<State> = sampler.SamplerMove<State>
 pub type Acceptance = sampler.Acceptance
 pub type SamplerProblem = sampler.SamplerProblem
 pub type SamplerReport<State> = sampler_report.SamplerReport<State>
+pub type SamplerKind = sampler_kinds.SamplerKind
 pub type UnbalancedPair = flows.UnbalancedPair
 pub type BigFraction = ratio.BigFraction
 
@@ -136,15 +138,20 @@ pub fn audit_sampler<State: Key + Copy + Owned, E>(
   (chain, stray_moves) = sampler.build(states, cost, target_weight, moves)
   wrong_costs = costs.wrong_costs(chain.proposed)
   unbalanced_pairs = flows.unbalanced_pairs(chain)
+  keeps_target = flows.keeps_target(states.size, unbalanced_pairs)
+  harmful_pairs: [UnbalancedPair] = if keeps_target { [] } else { unbalanced_pairs }
+  summaries = sampler_kinds.summaries(chain, wrong_costs, stray_moves, harmful_pairs)
   graph = chain.accepted()
   (islands, unreachable, dead_ends) = landscape.separate_groups(graph)
   unnecessary = removal.unnecessary_kinds(graph)
   SamplerReport {
     states,
     best_cost: landscape.best_cost(graph),
+    kinds: summaries,
     wrong_costs,
     stray_moves,
     unbalanced_pairs,
+    keeps_target,
     islands,
     unreachable,
     dead_ends,

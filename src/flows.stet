@@ -22,7 +22,7 @@ pub data UnbalancedPair {
 pub fn unbalanced_pairs(sampler: Sampler) -> List<UnbalancedPair> {
   total = sampler.total_target()
   offers = proposals.proposals_of(sampler.proposed)
-  flows = List.filled_by(offers.size, from => flows_from(sampler, total, from))
+  flows = List.filled_by(offers.size, from => flows_from(sampler, total, from, (to, _) => to))
   no_flow = Ratio.zero()
   var found = List<UnbalancedPair>()
   for from, outflows in flows {
@@ -43,18 +43,69 @@ pub fn unbalanced_pairs(sampler: Sampler) -> List<UnbalancedPair> {
   found
 }
 
-// The flow to each valid state that `from` proposes. `total` is that of the target weights.
-fn flows_from(sampler: Sampler, total: Integer, from: Size) -> Map<Size, Ratio> {
-  var terms = Map<Size, List<Ratio>>()
-  for index, edge in sampler.proposed.nodes[from].edges {
-    if edge.to is some(to) {
-      terms.get_or_insert(to, []).push(accepted_weight(sampler, from, index))
+// Whether the flow into each state equals the flow out. A pair that balances adds as much to each,
+// so only the unbalanced ones matter. They can cancel out, as they do on a one-way ring.
+pub fn keeps_target(state_count: Size, pairs: [UnbalancedPair]) -> Bool {
+  var touching = List.filled(state_count, List<Size>())
+  for at, pair in pairs {
+    touching[pair.from].push(at)
+    touching[pair.to].push(at)
+  }
+
+  for state, positions in touching {
+    gains = positions.map(at => pairs[at].gain_of(state))
+    if not ratio.sum(gains).numerator.is_zero() { return false }
+  }
+
+  true
+}
+
+// The flow into one of the pair's states from the other, less the flow back.
+fn UnbalancedPair.gain_of(self, state: Size) -> Ratio {
+  (forward, back) = (Ratio.from_fraction(@forward), Ratio.from_fraction(@reverse))
+  if state == @to { forward.minus(back) } else { back.minus(forward) }
+}
+
+// For each kind, how many of the `pairs` its own flows differ across.
+pub fn count_by_kind(sampler: Sampler, pairs: [UnbalancedPair]) -> List<Int> {
+  var counts = List.filled(sampler.proposed.kinds.size, 0)
+  if pairs.is_empty() { return counts }
+
+  listed = Set.of(pairs.map(pair => (pair.from, pair.to)))
+  total = sampler.total_target()
+  flows = List.filled_by(sampler.proposed.nodes.size, from => {
+    flows_from(sampler, total, from, (to, kind) => (to, kind))
+  })
+
+  // Two flows that differ are met once with the larger as `forward`, which may be against the pair.
+  no_flow = Ratio.zero()
+  for from, outflows in flows {
+    for (to, kind), forward in outflows {
+      if not listed.has((from, to)) and not listed.has((to, from)) { continue }
+      if forward.exceeds(flows[to].get((from, kind)) else no_flow) { counts[kind] += 1 }
     }
   }
 
-  var flows = Map<Size, Ratio>()
-  for to, weights in terms {
-    flows[to] = flow_of(sampler, total, from, ratio.sum(weights))
+  counts
+}
+
+// The flows from a state to the valid ones that it proposes. Moves are added together if `route`
+// gives the same for their destinations and kinds. `total` is that of the target weights.
+fn flows_from<Route: Key + Copy + Owned>(
+  sampler: Sampler,
+  total: Integer,
+  from: Size,
+  route: fn(Size, Size) -> Route,
+) -> Map<Route, Ratio> {
+  var terms = Map<Route, List<Ratio>>()
+  for index, edge in sampler.proposed.nodes[from].edges {
+    to = edge.to else continue
+    terms.get_or_insert(route(to, edge.kind), []).push(accepted_weight(sampler, from, index))
+  }
+
+  var flows = Map<Route, Ratio>()
+  for key, weights in terms {
+    flows[key] = flow_of(sampler, total, from, ratio.sum(weights))
   }
 
   flows

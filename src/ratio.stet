@@ -17,6 +17,10 @@ pub fn Ratio.exceeds(self, other: Ratio) -> Bool {
   @numerator.mul(other.denominator).compare(other.numerator.mul(@denominator)) > 0
 }
 
+pub fn Ratio.minus(self, other: Ratio) -> Ratio {
+  @plus(Ratio(other.numerator.neg(), other.denominator))
+}
+
 fn Ratio.plus(self, other: Ratio) -> Ratio {
   if @denominator == other.denominator {
     return Ratio(@numerator.add(other.numerator), @denominator)
@@ -55,6 +59,10 @@ pub fn BigFraction.new(numerator: Int, denominator: Int) -> BigFraction {
   require denominator > 0
 
   Ratio(Integer.from_int(numerator), Integer.from_int(denominator)).in_lowest_terms()
+}
+
+pub fn Ratio.from_fraction(fraction: BigFraction) -> Ratio {
+  Ratio(fraction.numerator, fraction.denominator)
 }
 
 pub fn Ratio.in_lowest_terms(self) -> BigFraction {

@@ -176,3 +176,39 @@ pub fn Odds.sampler(self, search: Search) -> Sampler {
 
   Sampler { search, targets, acceptances }
 }
+
+// Random moves seldom keep a target or have a period. So this sends walkers round some loops, and
+// gives each state a target weight of the walkers that pass it. That's kept, unless it's spoiled.
+pub data Loops { is_lazy: Bool, has_rests: Bool, is_spoiled: Bool, is_huge: Bool, seed: u64 }
+
+pub fn Loops.sampler(self) -> Sampler {
+  var rng = random.new(@seed)
+  (phases, width) = (rng.between(1, 6), rng.between(1, 3))
+  var sampler = Sampler(List.filled(phases * width, 0)), order = sampler.states()
+  rng.shuffle(edit order)
+  most = if @is_huge { 1 << 54 } else { 3 }
+  accept = if @is_lazy { (rng.between(1, most), most) } else { (1, 1) }
+  for trip in 0..width + rng.below(4) {
+    // A loop goes through the phases in turn, once or more. The first loops cover every state.
+    var stops = List.filled_by(phases * rng.between(1, 3), at => {
+      order[
+        (at % phases) * width + if trip < width and at < phases { trip } else { rng.below(width) }
+      ]
+    })
+
+    if rng.chance(0.2) { stops.reverse() }
+    walkers = rng.between(1, most)
+    for at, from in stops {
+      sampler.add("kind {rng.below(3)}", from, stops[(at + 1) % stops.size], walkers, accept)
+      sampler.targets[from] += walkers
+    }
+  }
+
+  if @has_rests {
+    sampler.add("rest", order[0], order[0])
+    sampler.targets[order[0]] += 1
+  }
+
+  if @is_spoiled { sampler.targets[rng.below(order.size)] += 1 }
+  sampler
+}
