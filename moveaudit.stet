@@ -11,6 +11,7 @@ import ./src/harm
 import ./src/kinds
 import ./src/landscape
 import ./src/move_graph
+import ./src/period
 import ./src/proposals
 import ./src/ratio
 import ./src/removal
@@ -143,6 +144,7 @@ pub fn audit_sampler<State: Key + Copy + Owned, E>(
   summaries = sampler_kinds.summaries(chain, wrong_costs, stray_moves, harmful_pairs)
   graph = chain.accepted()
   (islands, unreachable, dead_ends) = landscape.separate_groups(graph)
+  is_connected = landscape.is_one_circle(islands, dead_ends)
   unnecessary = removal.unnecessary_kinds(graph)
   SamplerReport {
     states,
@@ -152,6 +154,7 @@ pub fn audit_sampler<State: Key + Copy + Owned, E>(
     stray_moves,
     unbalanced_pairs,
     keeps_target,
+    period: if is_connected { period.period_of(chain) } else { none },
     islands,
     unreachable,
     dead_ends,

@@ -28,6 +28,11 @@ pub fn separate_groups(moves: MoveGraph) -> (List<Group>, List<Group>, List<Grou
   (islands(moves, steps, circles), unreachable, dead_ends)
 }
 
+// Whether every state reaches every other, given the groups that `separate_groups` found.
+pub fn is_one_circle(all_islands: [Group], dead_ends: [Group]) -> Bool {
+  all_islands.size == 1 and dead_ends.is_empty()
+}
+
 // Once every step has a way back, each island is one circle. A step inside a circle has one
 // already.
 fn islands(moves: MoveGraph, take steps: List<Step>, circles: Circles) -> List<Group> {

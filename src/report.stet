@@ -43,7 +43,7 @@ pub fn Report.faulty_kinds(self) -> List<Text> {
 }
 
 // Whether every state can reach every other. The moves may still have faults.
-pub fn Report.is_connected(self) -> Bool { @islands.size == 1 and @dead_ends.is_empty() }
+pub fn Report.is_connected(self) -> Bool { landscape.is_one_circle(@islands, @dead_ends) }
 
 // Whether no move has a fault, and every state can reach every other. Traps and unnecessary kinds
 // don't count against it, since correct moves often have them.

@@ -15,6 +15,9 @@ pub data SamplerReport<State> {
   unbalanced_pairs: List<UnbalancedPair>,
   // Whether the flow into each state equals the flow out.
   keeps_target: Bool,
+  // The greatest common divisor of the lengths of all round trips, where staying put is one of
+  // length 1. There's none unless every state reaches every other.
+  period: Int?,
   islands: List<Group>,
   unreachable: List<Group>,
   dead_ends: List<Group>,
@@ -30,4 +33,14 @@ pub fn SamplerReport.faulty_kinds(self) -> List<Text> {
 }
 
 // Whether every state can reach every other, by moves that are sometimes accepted.
-pub fn SamplerReport.is_connected(self) -> Bool { @islands.size == 1 and @dead_ends.is_empty() }
+pub fn SamplerReport.is_connected(self) -> Bool { landscape.is_one_circle(@islands, @dead_ends) }
+
+// Whether no move has a wrong cost or strays, and the chance of being in each state tends to its
+// target share from any start. Unbalanced pairs don't count against it, if they cancel out.
+pub fn SamplerReport.is_clean(self) -> Bool {
+  @wrong_costs.is_empty()
+    and @stray_moves.is_empty()
+    and @is_connected()
+    and @keeps_target
+    and @period == 1
+}

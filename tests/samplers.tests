@@ -87,6 +87,20 @@ pub fn Sampler.flows(self, keep: fn(Text) -> Bool) -> List<List<Exact>> {
   })
 }
 
+// The chance of being in each state after one step from each, as `[from][to]`. Whatever doesn't
+// lead to another valid state stays put.
+pub fn Sampler.step_chances(self) -> List<List<Exact>> {
+  @states().map(from => {
+    var row = @states().map(to => if to == from { Exact(0) } else { @chance(from, to, _ => true) })
+    row[from] = Exact(1).minus(exact.sum(row))
+    row
+  })
+}
+
+pub fn Sampler.is_connected(self) -> Bool {
+  @accepted().reach((_, _) => true).all(row => not row.has(false))
+}
+
 // The ticket's case 1. The moves from the two ends have the acceptance `at_ends`.
 pub fn line_of_four(at_ends: (Int, Int)) -> Sampler {
   var sampler = Sampler([1, 1, 1, 1])
