@@ -10,6 +10,7 @@ import ./src/fraction
 import ./src/harm
 import ./src/kinds
 import ./src/landscape
+import ./src/long_run
 import ./src/move_graph
 import ./src/period
 import ./src/proposals
@@ -19,6 +20,7 @@ import ./src/report
 import ./src/sampler
 import ./src/sampler_kinds
 import ./src/sampler_report
+import ./src/share
 
 pub type Move<State> = move_graph.Move<State>
 pub type Problem = move_graph.Problem
@@ -39,6 +41,9 @@ pub type SamplerReport<State> = sampler_report.SamplerReport<State>
 pub type SamplerKind = sampler_kinds.SamplerKind
 pub type UnbalancedPair = flows.UnbalancedPair
 pub type BigFraction = ratio.BigFraction
+pub type LongRun = long_run.LongRun
+pub type Visits = long_run.Visits
+pub type Share = share.Share
 
 // Builds the graph of all the moves between `states`, and reports what's wrong with it.
 //
@@ -155,6 +160,7 @@ pub fn audit_sampler<State: Key + Copy + Owned, E>(
     unbalanced_pairs,
     keeps_target,
     period: if is_connected { period.period_of(chain) } else { none },
+    long_run: long_run.long_run_of(chain, is_connected, keeps_target),
     islands,
     unreachable,
     dead_ends,

@@ -1,6 +1,7 @@
 import ./costs { WrongCost }
 import ./flows { UnbalancedPair }
 import ./landscape { Group }
+import ./long_run { LongRun }
 import ./move_graph { StrayMove }
 import ./sampler_kinds { SamplerKind }
 
@@ -18,6 +19,7 @@ pub data SamplerReport<State> {
   // The greatest common divisor of the lengths of all round trips, where staying put is one of
   // length 1. There's none unless every state reaches every other.
   period: Int?,
+  long_run: LongRun,
   islands: List<Group>,
   unreachable: List<Group>,
   dead_ends: List<Group>,
