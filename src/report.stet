@@ -1,12 +1,11 @@
 part wording
 
-import json
-
 import ./bias { BiasedState }
 import ./costs { WrongCost }
 import ./kinds { KindSummary }
 import ./landscape { Group }
 import ./move_graph { StrayMove }
+import ./page { Page, headline, kind_name, summary_line }
 import ./proposals { MissingReversal, UnevenPair }
 
 // All that an audit found. It refers to a state by its position in `states`.
