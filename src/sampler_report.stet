@@ -1,8 +1,11 @@
+part sampler_wording
+
 import ./costs { WrongCost }
 import ./flows { UnbalancedPair }
 import ./landscape { Group }
-import ./long_run { LongRun }
+import ./long_run { LongRun, Visits, max_states }
 import ./move_graph { StrayMove }
+import ./page { Page, headline, summary_line }
 import ./sampler_kinds { SamplerKind }
 
 // All that the audit of a sampler found. A field that a `Report` has too means the same here,

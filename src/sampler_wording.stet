@@ -1,0 +1,95 @@
+// Puts a sampler's report into words.
+
+part of sampler_report
+
+pub SamplerReport<State: Shown> is Shown {
+  fn text(self) -> Text { @describe(state => "{state}") }
+}
+
+// Describes the report for a person, with at most `examples` findings under each heading. `name`
+// says how a state is written.
+pub fn SamplerReport.describe(self, name: fn(State) -> Text, examples: Size = 3) -> Text {
+  names = @states.map(name)
+  var page = Page { examples, lines: [headline(@is_clean(), @states.size, @best_cost)] }
+  page.lines.append(@verdict_lines())
+  page.section("Move kinds", @kinds, kind_line, limit: @kinds.size)
+  page.bad_moves(@wrong_costs, @stray_moves, names, name)
+
+  title = if @keeps_target { "Unbalanced pairs that cancel out" } else { "Unbalanced pairs" }
+  page.section(title, @unbalanced_pairs, pair => pair_line(pair, names))
+  if @long_run is :found(visits) {
+    by_gap = List.filled_by(names.size, state => state).sorted_by(state => -gap_of(visits, state))
+    page.section("Long-run shares", by_gap, state => share_line(visits, state, names))
+  }
+
+  page.groups(@islands, @unreachable, @dead_ends, @traps, names)
+  page.removal(@unnecessary_kinds, @removable_together)
+  page.lines.join("\n")
+}
+
+// Each reason that the sampler isn't clean has a line that begins with FAULT.
+fn SamplerReport.verdict_lines(self) -> List<Text> {
+  var lines = List<Text>()
+  if not @wrong_costs.is_empty() { lines.push("FAULT: A move claims a wrong cost.") }
+  if not @stray_moves.is_empty() { lines.push("FAULT: A move leads to an invalid state.") }
+  lines.push(
+    if @keeps_target {
+      "The target is kept."
+    } else {
+      "FAULT: The target isn't kept, since the flow into some state differs from the flow out."
+    }
+  )
+
+  lines.push(match @period {
+    none => "FAULT: Not every state reaches every other, so there's no period."
+    some(1) => "The period is 1."
+    some(period) =>
+      "FAULT: The period is {period}, so the chance of being in a state never settles."
+  })
+
+  lines.push(match @long_run {
+    :found(visits) => "The long-run shares' distance from the target is {@distance_text(visits)}."
+    :not_connected => "There are no long-run shares, since not every state reaches every other."
+    :too_many_states =>
+      "The long-run shares weren't worked out, since there are over {max_states.with_commas()} "
+        + "states and the target isn't kept."
+  })
+
+  lines
+}
+
+// A target that isn't kept is never shown as being met.
+fn SamplerReport.distance_text(self, visits: Visits) -> Text {
+  if @keeps_target { return "0" }
+  if visits.distance < 1e-9 { "under 0.000000001" } else { visits.distance.to_fixed(9) }
+}
+
+fn kind_line(kind: SamplerKind) -> Text {
+  summary_line(kind.name, kind.moves, kind.is_faulty(), [
+    (kind.wrong_costs, "wrong cost"),
+    (kind.stray_moves, "invalid destination"),
+    (kind.unbalanced_pairs, "unbalanced pair"),
+  ])
+}
+
+fn pair_line(pair: UnbalancedPair, names: [Text]) -> Text {
+  step = "{names[pair.from]} -> {names[pair.to]}"
+  back =
+    pair.reverse_hastings.map(acceptance => "{acceptance} back") else "nothing is proposed back"
+  "{step} has flow {pair.forward}, and back has {pair.reverse}. "
+    + "Hastings accepts {pair.forward_hastings}, and {back}"
+}
+
+// The gap between a state's two shares, without the digits that rounding decides. Those would break
+// ties at random, and put large shares that are right ahead of a tiny one that's far out.
+fn gap_of(visits: Visits, state: Size) -> F64 {
+  (share, target) = (visits.shares[state].to_float(), visits.target_shares[state].to_float())
+  gap = (share - target).abs()
+  if gap < target * 1e-12 { return 0.0 }
+  (fraction, exponent) = gap.frexp()
+  fraction.round_to(10).ldexp(exponent)
+}
+
+fn share_line(visits: Visits, state: Size, names: [Text]) -> Text {
+  "{names[state]} has {visits.shares[state]}, and its target is {visits.target_shares[state]}"
+}

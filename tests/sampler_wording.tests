@@ -1,0 +1,177 @@
+import ./larger { Larger }
+import ./samplers {
+  Loops, Odds, Sampler, drift, ladder, line_of_four, near_twins, refused_flip, turns,
+}
+import ./searches { Drawn }
+
+test "case 1: the text gives both reasons, and equal gaps are in the states' order" {
+  expect "{line_of_four((1, 1)).report()}" == """
+    Faults found in 4 states. The best cost is 0.
+    FAULT: The target isn't kept, since the flow into some state differs from the flow out.
+    FAULT: The period is 2, so the chance of being in a state never settles.
+    The long-run shares' distance from the target is 0.166666667.
+    Move kinds (2)
+      right: FAULTY, 3 moves, 2 unbalanced pairs
+      left: FAULTY, 3 moves, 2 unbalanced pairs
+    Unbalanced pairs (2)
+      0 -> 1 has flow 1/4, and back has 1/8. Hastings accepts 1/2, and 1 back
+      3 -> 2 has flow 1/4, and back has 1/8. Hastings accepts 1/2, and 1 back
+    Long-run shares (4)
+      0 has 0.166666667, and its target is 0.250000000
+      1 has 0.333333333, and its target is 0.250000000
+      2 has 0.333333333, and its target is 0.250000000
+      and 1 more
+    """
+}
+
+test "case 2: a stray move is the only reason" {
+  expect ladder((1, 2)).report().describe(state => "s{state}", examples: 2) == """
+    Faults found in 3 states. The best cost is 0.
+    FAULT: A move leads to an invalid state.
+    The target is kept.
+    The period is 1.
+    The long-run shares' distance from the target is 0.
+    Move kinds (2)
+      down: ok, 3 moves
+      up: FAULTY, 3 moves, 1 invalid destination
+    Moves to invalid states (1)
+      up: s2 -> s3
+    Long-run shares (3)
+      s0 has 0.571428571, and its target is 0.571428571
+      s1 has 0.285714286, and its target is 0.285714286
+      and 1 more
+    """
+}
+
+test "case 3: a clean sampler's unbalanced pairs are said to cancel out" {
+  expect turns((1, 2)).report().describe(state => "s{state}", examples: 1) == """
+    No faults in 3 states. The best cost is 0.
+    The target is kept.
+    The period is 1.
+    The long-run shares' distance from the target is 0.
+    Move kinds (1)
+      turn: ok, 3 moves
+    Unbalanced pairs that cancel out (3)
+      s0 -> s1 has flow 1/6, and back has 0. Hastings accepts 0, and nothing is proposed back
+      and 2 more
+    Long-run shares (3)
+      s0 has 0.333333333, and its target is 0.333333333
+      and 2 more
+    """
+}
+
+test "case 4: the text says why there's no period and there are no shares" {
+  expect "{refused_flip().report()}" == """
+    Faults found in 2 states. The best cost is 0.
+    FAULT: A move claims a wrong cost.
+    FAULT: The target isn't kept, since the flow into some state differs from the flow out.
+    FAULT: Not every state reaches every other, so there's no period.
+    There are no long-run shares, since not every state reaches every other.
+    Move kinds (1)
+      flip: FAULTY, 2 moves, 1 wrong cost, 1 unbalanced pair
+    Wrong costs (1)
+      flip: 0 -> 1 claims 5, but is 1
+    Unbalanced pairs (1)
+      1 -> 0 has flow 1/2, and back has 0. Hastings accepts 1, and 1 back
+    Unreachable from elsewhere (1)
+      1, cost 1
+    Dead ends (1)
+      0, cost 0
+    """
+}
+
+test "case 5: the largest gap comes first" {
+  expect "{drift(100, _ => (49, 51)).report()}".contains("""
+    Long-run shares (100)
+      99 has 0.039946950, and its target is 0.010000000
+    """)
+}
+
+test "case 6: a distance that's too small to show isn't written as none" {
+  page = "{near_twins((1, 1)).report()}"
+  expect page.contains("distance from the target is under 0.000000001.")
+  expect page.contains("1 -> 0 has flow 4611686018427387905/18446744073709551618, and back has")
+}
+
+test "a share that's too small for a float is still readable" {
+  page = drift(1000, _ => (9, 1)).report().describe(state => "s{state}", examples: 1000)
+
+  // That's 8/9^1000.
+  expect page.contains("s999 has 4.57700e-954, and its target is 0.001000000")
+}
+
+test "a tiny share that's far out comes before large ones that only rounding moves" {
+  // A Metropolis sampler on a ring, except that the last state is slow to leave.
+  targets: List<Int> = List.filled_by(20, state => (1 << 58) + 999_999_937 * state * state) + [1]
+  var sampler = Sampler(targets)
+  for from in 0..21 {
+    for to in [(from + 1) % 21, (from + 20) % 21] {
+      accept = if from == 20 { (1, 3) } else { (min(targets[to], targets[from]), targets[from]) }
+      sampler.add("step", from, to, accept: accept)
+    }
+  }
+
+  expect "{sampler.report()}".contains("""
+    Long-run shares (21)
+      20 has 5.20417e-19, and its target is 1.73472e-19
+    """)
+}
+
+test "the text says when there were too many states to work out the shares" {
+  page = "{drift(2049, _ => (2, 1)).report()}"
+  expect not page.contains("Long-run shares (")
+  expect page.lines().has(
+    "The long-run shares weren't worked out, since there are over 2,048 states and the target isn't kept."
+  )
+}
+
+// The lines under the heading that begins with `title`.
+fn lines_under(page: Str, title: Str) -> List<Text> {
+  lines = page.lines()
+  first = (lines.find_where(line => line.starts_with(title)) else return []) + 1
+  count = lines[first..].find_where(line => not line.starts_with("  ")) else lines.size - first
+  lines[first..first + count].map(line => "{line.trim()}")
+}
+
+fn expect_true_page(sampler: Sampler) {
+  report = sampler.report()
+  page = report.describe(state => "s{state}", examples: 9999)
+  expect page.starts_with("No faults") == report.is_clean()
+  expect page.contains("\nFAULT: ") == not report.is_clean()
+  expect page.contains("\nThe target is kept.") == report.keeps_target
+  expect lines_under(page, "Unbalanced pairs").size == report.unbalanced_pairs.size
+
+  // What the two audits have in common is printed alike.
+  plain = sampler.accepted().report().describe(state => "s{state}", examples: 9999)
+  for title in ["Moves to invalid", "Islands", "Unreachable", "Dead ends", "Local traps"] {
+    expect lines_under(page, title) == lines_under(plain, title)
+  }
+
+  for label in ["Each unnecessary", "Removable together"] {
+    expect page.lines().filter(line => line.starts_with(label))
+      == plain.lines().filter(line => line.starts_with(label))
+  }
+
+  var last_gap = 1.0, seen = Set<Int>()
+  for line in lines_under(page, "Long-run shares") {
+    :found(visits) = report.long_run else panic("only shares that were found are printed")
+    at = report.states.find_where(state => line.starts_with("s{state} ")) else panic("it's a state")
+    (share, target) = (visits.shares[at], visits.target_shares[at])
+    expect line.ends_with(" has {share}, and its target is {target}")
+    gap = (share.to_float() - target.to_float()).abs()
+    expect gap <= last_gap + 1e-10
+    last_gap = gap
+    seen.add(at)
+  }
+
+  expect seen.size == if report.is_connected() { report.states.size } else { 0 }
+}
+
+test "a sampler's page says what was found" (drawn: Drawn, odds: Odds, loops: Loops) {
+  expect_true_page(odds.sampler(drawn.search()))
+  expect_true_page(loops.sampler())
+}
+
+test "so does a larger sampler's" (larger: Larger, odds: Odds) {
+  expect_true_page(odds.sampler(larger.search()))
+}
