@@ -52,8 +52,11 @@ pub fn keeps_target(state_count: Size, pairs: [UnbalancedPair]) -> Bool {
     touching[pair.to].push(at)
   }
 
-  for state, positions in touching {
-    gains = positions.map(at => pairs[at].gain_of(state))
+  // A state with many pairs has a long sum, so those wait until no other has shown a difference.
+  for state in List
+      .filled_by(state_count, state => state)
+      .sorted_by(state => touching[state].size) {
+    gains = touching[state].map(at => pairs[at].gain_of(state))
     if not ratio.sum(gains).numerator.is_zero() { return false }
   }
 

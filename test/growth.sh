@@ -43,4 +43,11 @@ for layout in cube line; do
   done
 done
 
+# These have too many states for their shares to be solved for, which is cubic.
+for weights in even by_cost; do
+  for hub in no_hub inward outward; do
+    check "sampler(BITS, :line, :$weights, :$hub)" 12
+  done
+done
+
 exit $status

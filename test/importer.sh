@@ -49,3 +49,32 @@ END
 
 stet run src/main.stet | grep -Fx 'No faults in 2 states. The best cost is 0.'
 stet prove
+
+# The same goes for a project that audits a sampler.
+cat > src/main.stet <<'END'
+import local/moveaudit { Acceptance, SamplerMove, audit_sampler }
+
+data Lamp { name: Text, is_lit: Bool }
+data Unnamed {}
+
+fn target_weight(lamp: Lamp) -> Int {
+  Log.line("weighing {lamp.name}")
+  if lamp.name.is_empty() { fail Unnamed {} }
+  if lamp.is_lit { 1 } else { 3 }
+}
+
+fn moves(lamp: Lamp) -> List<SamplerMove<Lamp>> {
+  to = Lamp { ..lamp, is_lit: not lamp.is_lit }
+  acceptance = Acceptance(1, if lamp.is_lit { 1 } else { 3 })
+  [SamplerMove { kind: "flip", to, cost_change: 0, weight: 1 + Random.below(1), acceptance }]
+}
+
+fn main() {
+  lamps: List<Lamp> = [Lamp { name: "a", is_lit: false }, Lamp { name: "a", is_lit: true }]
+  report = audit_sampler(lamps, _ => 0, target_weight, moves)
+  Console.print(report.describe(lamp => "{lamp.is_lit}"))
+}
+END
+
+stet run src/main.stet | grep -Fx 'No faults in 2 states. The best cost is 0.'
+stet prove

@@ -1,7 +1,7 @@
 // Searches that can be made at any size, for test/growth.sh to count the work of auditing them.
 // Each function audits one that has 2^bits states, and returns its number of moves.
 
-import moveaudit { Move, audit }
+import moveaudit { Acceptance, Move, SamplerMove, audit, audit_sampler }
 
 // A cost that's different for nearly every state.
 fn cost(state: Int) -> Int { Int((u64(state + 1) *% 0x9E3779B97F4A7C15) >> 34) }
@@ -31,19 +31,42 @@ type Weights = even | by_cost
 type Hub = no_hub | inward | outward
 
 fn shape(bits: Size, layout: Layout, weights: Weights, hub: Hub) -> Int {
-  count_audited(bits, from => {
-    var moves = neighbors(bits, layout, from).map(to => move("step", from, to))
-    if hub is :inward { moves.push(move("restart", from, 0)) }
-    if hub is :outward and from == 0 {
-      moves.append(List.filled_by(1 << bits, to => move("scatter", from, to)))
-    }
+  count_audited(bits, from => shape_moves(bits, layout, weights, hub, from))
+}
 
-    if weights is :by_cost {
-      for edit each in moves { each.weight = (1 << 30) - cost(each.to) }
-    }
-
-    moves
+// The same moves, with a Metropolis acceptance for a target that prefers cheaper states.
+fn sampler(bits: Size, layout: Layout, weights: Weights, hub: Hub) -> Int {
+  report = audit_sampler(List.filled_by(1 << bits, state => state), cost, target_weight, from => {
+    shape_moves(bits, layout, weights, hub, from).map(each => {
+      Move { kind, to, cost_change, weight } = each
+      acceptance = Acceptance(min(target_weight(to), target_weight(from)), target_weight(from))
+      SamplerMove { kind, to, cost_change, weight, acceptance }
+    })
   })
+
+  report.kinds.sum(kind => kind.moves)
+}
+
+fn target_weight(state: Int) -> Int { (1 << 30) - cost(state) }
+
+fn shape_moves(
+  bits: Size,
+  layout: Layout,
+  weights: Weights,
+  hub: Hub,
+  from: Int,
+) -> List<Move<Int>> {
+  var moves = neighbors(bits, layout, from).map(to => move("step", from, to))
+  if hub is :inward { moves.push(move("restart", from, 0)) }
+  if hub is :outward and from == 0 {
+    moves.append(List.filled_by(1 << bits, to => move("scatter", from, to)))
+  }
+
+  if weights is :by_cost {
+    for edit each in moves { each.weight = (1 << 30) - cost(each.to) }
+  }
+
+  moves
 }
 
 fn neighbors(bits: Size, layout: Layout, state: Int) -> List<Int> {
