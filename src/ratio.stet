@@ -1,27 +1,56 @@
 // Exact fractions of any size. A sampler's flows are products of several Ints, and sums of those.
 
+part ratio_proof
+
 import big { Integer }
 
 // A fraction that may not be in lowest terms, since finding those takes longer than all else.
 pub type Ratio { pub readonly numerator: Integer, pub readonly denominator: Integer }
+  where denominator.sign() > 0
+
+// Whether this is the same number as `count / scale`.
+pub spec fn Ratio.equals(self, count: Int, scale: Int) -> Bool {
+  opaque
+
+  @numerator.value() * scale == count * @denominator.value()
+}
+
+// Claims have no fractions, so they add up ratios as whole numbers of parts of some common size.
+pub spec data Scale { parts: Int }
+
+pub spec fn Ratio.count_in(self, scale: Int) -> Int {
+  opaque
+
+  if @denominator.value() > 0 { @numerator.value() * scale / @denominator.value() } else { 0 }
+}
+
+pub spec fn Ratio.is_whole_in(self, scale: Int) -> Bool { @equals(@count_in(scale), scale) }
 
 pub fn Ratio.new(take numerator: Integer, take denominator: Integer) -> Ratio {
-  require denominator.sign() > 0
-
   Ratio { numerator, denominator }
 }
 
-pub fn Ratio.zero() -> Ratio { Ratio(Integer.from_int(0), Integer.from_int(1)) }
+pub fn Ratio.zero() -> Ratio {
+  claim every scale: Scale { result.equals(0, scale.parts) }
+
+  Ratio(Integer.from_int(0), Integer.from_int(1))
+}
 
 pub fn Ratio.exceeds(self, other: Ratio) -> Bool {
+  claim result == is_greater(self, other)
+
   @numerator.mul(other.denominator).compare(other.numerator.mul(@denominator)) > 0
 }
 
 pub fn Ratio.minus(self, other: Ratio) -> Ratio {
+  claim is_difference(result, self, other)
+
   @plus(Ratio(other.numerator.neg(), other.denominator))
 }
 
 fn Ratio.plus(self, other: Ratio) -> Ratio {
+  claim is_sum(result, self, other)
+
   if @denominator == other.denominator {
     return Ratio(@numerator.add(other.numerator), @denominator)
   }
@@ -36,16 +65,42 @@ fn Ratio.plus(self, other: Ratio) -> Ratio {
 // is added up first.
 pub fn sum(terms: [Ratio]) -> Ratio {
   decreases terms.size
+  claim every scale: Scale {
+    if terms.all(term => term.is_whole_in(scale.parts)) {
+      result.equals(terms.sum(term => term.count_in(scale.parts)), scale.parts)
+    }
+  }
 
   match terms {
     [] => Ratio.zero()
     [only] => only
-    else => sum(terms[..terms.size / 2]).plus(sum(terms[terms.size / 2..]))
+    else => {
+      (front, back) = (terms[..terms.size / 2], terms[terms.size / 2..])
+      (a, b) = (sum(front), sum(back))
+      total = a.plus(b)
+      prove every scale: Scale {
+        if terms.all(term => term.is_whole_in(scale.parts)) {
+          total.equals(terms.sum(term => term.count_in(scale.parts)), scale.parts)
+        }
+      } by {
+        counts_add(
+          total,
+          a,
+          b,
+          front.sum(term => term.count_in(scale.parts)),
+          back.sum(term => term.count_in(scale.parts)),
+          scale.parts,
+        )
+      }
+
+      total
+    }
   }
 }
 
 // An exact number. It's in lowest terms, so `==` compares values.
 pub type BigFraction { pub readonly numerator: Integer, pub readonly denominator: Integer }
+  where denominator.sign() > 0
 
 pub BigFraction is Equal
 
@@ -55,22 +110,37 @@ pub BigFraction is Shown {
   }
 }
 
+pub spec fn BigFraction.equals(self, count: Int, scale: Int) -> Bool {
+  opaque
+
+  @numerator.value() * scale == count * @denominator.value()
+}
+
 pub fn BigFraction.new(numerator: Int, denominator: Int) -> BigFraction {
   require denominator > 0
+  claim result.equals(numerator, denominator)
 
   Ratio(Integer.from_int(numerator), Integer.from_int(denominator)).in_lowest_terms()
 }
 
 pub fn Ratio.from_fraction(fraction: BigFraction) -> Ratio {
+  claim is_same(result, fraction)
+
   Ratio(fraction.numerator, fraction.denominator)
 }
 
 pub fn Ratio.in_lowest_terms(self) -> BigFraction {
+  claim is_same(self, result)
+
   common = @numerator.magnitude.gcd(@denominator.magnitude).to_integer()
   BigFraction { numerator: divide(@numerator, common), denominator: divide(@denominator, common) }
 }
 
+// The remainder is checked because big's `gcd` isn't proved.
 fn divide(number: Integer, factor: Integer) -> Integer {
+  claim result.value() * factor.value() == number.value()
+
   division = number.div_rem_truncated(factor) else panic("a common divisor isn't 0")
+  if not division.remainder.is_zero() { panic("a common divisor leaves no remainder") }
   division.quotient
 }
