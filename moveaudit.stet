@@ -3,9 +3,9 @@
 
 pub module
 
+import ./src/balance
 import ./src/bias
 import ./src/costs
-import ./src/flows
 import ./src/fraction
 import ./src/harm
 import ./src/kinds
@@ -21,6 +21,7 @@ import ./src/sampler
 import ./src/sampler_kinds
 import ./src/sampler_report
 import ./src/share
+import ./src/target
 
 pub type Move<State> = move_graph.Move<State>
 pub type Problem = move_graph.Problem
@@ -39,7 +40,7 @@ pub type Acceptance = sampler.Acceptance
 pub type SamplerProblem = sampler.SamplerProblem
 pub type SamplerReport<State> = sampler_report.SamplerReport<State>
 pub type SamplerKind = sampler_kinds.SamplerKind
-pub type UnbalancedPair = flows.UnbalancedPair
+pub type UnbalancedPair = balance.UnbalancedPair
 pub type BigFraction = ratio.BigFraction
 pub type LongRun = long_run.LongRun
 pub type Visits = long_run.Visits
@@ -143,8 +144,8 @@ pub fn audit_sampler<State: Key + Copy + Owned, E>(
 ) -> SamplerReport<State> fails Problem | SamplerProblem | E {
   (chain, stray_moves) = sampler.build(states, cost, target_weight, moves)
   wrong_costs = costs.wrong_costs(chain.proposed)
-  unbalanced_pairs = flows.unbalanced_pairs(chain)
-  keeps_target = flows.keeps_target(states.size, unbalanced_pairs)
+  unbalanced_pairs = balance.unbalanced_pairs(chain)
+  keeps_target = target.keeps_target(states.size, unbalanced_pairs)
   harmful_pairs: [UnbalancedPair] = if keeps_target { [] } else { unbalanced_pairs }
   summaries = sampler_kinds.summaries(chain, wrong_costs, stray_moves, harmful_pairs)
   graph = chain.accepted()

@@ -1,7 +1,7 @@
 // Counts the faults of each kind of a sampler's moves.
 
+import ./balance { UnbalancedPair }
 import ./costs { WrongCost }
-import ./flows { UnbalancedPair }
 import ./move_graph { StrayMove }
 import ./sampler { Sampler }
 
@@ -35,7 +35,7 @@ pub fn summaries<State>(
 
   for move in wrong_costs { kinds[move.kind].wrong_costs += 1 }
   for move in stray_moves { kinds[move.kind].stray_moves += 1 }
-  for kind, count in flows.count_by_kind(sampler, harmful_pairs) {
+  for kind, count in balance.count_by_kind(sampler, harmful_pairs) {
     kinds.value_at(kind).unbalanced_pairs = count
   }
 

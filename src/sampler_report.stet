@@ -1,7 +1,7 @@
 part sampler_wording
 
+import ./balance { UnbalancedPair }
 import ./costs { WrongCost }
-import ./flows { UnbalancedPair }
 import ./landscape { Group }
 import ./long_run { LongRun, Visits, max_states }
 import ./move_graph { StrayMove }
