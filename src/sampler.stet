@@ -98,6 +98,8 @@ fn as_proposals<State: Owned>(take moves: List<SamplerMove<State>>) -> List<Move
 
 // The sum of the target weights, which may not fit in an Int.
 pub fn Sampler.total_target(self) -> Integer {
+  claim result.value() == @target_weights.sum() and result.value() >= @target_weights.size
+
   var total: i128 = 0
   for weight in @target_weights { total += weight }
   Integer.from_i128(total)
