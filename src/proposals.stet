@@ -124,11 +124,11 @@ pub fn uneven_pairs(graph: MoveGraph, proposals: [Proposal]) -> List<UnevenPair>
 }
 
 // The chance that a state proposes `to` is `weight_among(node.edges, to)` out of `out_of(node)`.
-spec fn weight_among(edges: [Edge], to: Int) -> Int {
+pub spec fn weight_among(edges: [Edge], to: Int) -> Int {
   edges.sum(edge => if edge.to is some(end) and end == to { edge.weight } else { 0 })
 }
 
-spec fn out_of(node: Node) -> Int {
+pub spec fn out_of(node: Node) -> Int {
   if node.total_weight > 0 { node.total_weight } else { 1 }
 }
 
