@@ -145,7 +145,7 @@ pub fn audit_sampler<State: Key + Copy + Owned, E>(
   (chain, stray_moves) = sampler.build(states, cost, target_weight, moves)
   wrong_costs = costs.wrong_costs(chain.proposed)
   unbalanced_pairs = balance.unbalanced_pairs(chain)
-  keeps_target = target.keeps_target(states.size, unbalanced_pairs)
+  keeps_target = target.keeps_target(chain, unbalanced_pairs)
   harmful_pairs: [UnbalancedPair] = if keeps_target { [] } else { unbalanced_pairs }
   summaries = sampler_kinds.summaries(chain, wrong_costs, stray_moves, harmful_pairs)
   graph = chain.accepted()

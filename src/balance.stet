@@ -127,7 +127,7 @@ pub spec fn lists_unbalanced_pairs(sampler: Sampler, found: [UnbalancedPair]) ->
 }
 
 // A pair can't also be listed the other way round, since only one of its flows is the larger.
-spec fn are_true_pairs(sampler: Sampler, found: [UnbalancedPair]) -> Bool {
+pub spec fn are_true_pairs(sampler: Sampler, found: [UnbalancedPair]) -> Bool {
   every at, pair in found {
     is_true_pair(sampler, pair) and not has_pair(found[..at], pair.from, pair.to)
   }

@@ -61,13 +61,17 @@ pub spec fn leads_to(sampler: Sampler, from: Int, index: Int, to: Int) -> Bool {
   sampler.proposed.edge(from, index) is some(edge) and edge.to is some(end) and end == to
 }
 
-// Whether as many walkers step into each state as out of it.
 pub spec fn is_target_kept(sampler: Sampler) -> Bool {
+  every state in 0..sampler.proposed.nodes.size { is_steady(sampler, state) }
+}
+
+// Whether as many walkers step into a state as out of it.
+pub spec fn is_steady(sampler: Sampler, state: Int) -> Bool {
+  opaque
+
   states = range_list(0, sampler.proposed.nodes.size)
-  every state in 0..states.size {
-    states.sum(other => flow(sampler, other, state))
-      == states.sum(other => flow(sampler, state, other))
-  }
+  states.sum(other => flow(sampler, other, state))
+    == states.sum(other => flow(sampler, state, other))
 }
 
 // No walker is split, so the division in `takers` is exact.

@@ -26,6 +26,15 @@ pub spec fn Ratio.count_in(self, scale: Int) -> Int {
 
 pub spec fn Ratio.is_whole_in(self, scale: Int) -> Bool { @equals(@count_in(scale), scale) }
 
+// Whether `total` is the sum of the terms, in whatever parts they can all be counted in.
+pub spec fn is_total(total: Ratio, terms: [Ratio]) -> Bool {
+  every scale: Scale {
+    if terms.all(term => term.is_whole_in(scale.parts)) {
+      total.equals(terms.sum(term => term.count_in(scale.parts)), scale.parts)
+    }
+  }
+}
+
 pub fn Ratio.new(take numerator: Integer, take denominator: Integer) -> Ratio {
   Ratio { numerator, denominator }
 }
@@ -65,11 +74,7 @@ fn Ratio.plus(self, other: Ratio) -> Ratio {
 // is added up first.
 pub fn sum(terms: [Ratio]) -> Ratio {
   decreases terms.size
-  claim every scale: Scale {
-    if terms.all(term => term.is_whole_in(scale.parts)) {
-      result.equals(terms.sum(term => term.count_in(scale.parts)), scale.parts)
-    }
-  }
+  claim is_total(result, terms)
 
   match terms {
     [] => Ratio.zero()
