@@ -107,6 +107,8 @@ pub fn Sampler.total_target(self) -> Integer {
 
 // The graph of the steps that the sampler can take. A move that's never accepted leads nowhere.
 pub fn Sampler.accepted(self) -> MoveGraph {
+  claim @is_accepted(result)
+
   nodes = List.filled_by(@proposed.nodes.size, from => {
     node = @proposed.nodes[from]
     edges = List.filled_by(node.edges.size, index => {
@@ -118,4 +120,23 @@ pub fn Sampler.accepted(self) -> MoveGraph {
   })
 
   MoveGraph { nodes, kinds: @proposed.kinds }
+}
+
+// Whether `graph` is the proposed one, with no destination for a move that's never accepted.
+pub spec fn Sampler.is_accepted(self, graph: MoveGraph) -> Bool {
+  graph.kinds == @proposed.kinds
+    and graph.nodes.size == @proposed.nodes.size
+    and every from, node in graph.nodes {
+      proposed = @proposed.nodes[from]
+      node.cost == proposed.cost
+        and node.edges.size == proposed.edges.size
+        and every index, edge in node.edges {
+          edge.kind == proposed.edges[index].kind
+            and if @acceptances[from][index].numerator == 0 {
+              edge.to is none
+            } else {
+              edge.to == proposed.edges[index].to
+            }
+        }
+    }
 }
