@@ -6,6 +6,7 @@ pub module
 import ./src/balance
 import ./src/bias
 import ./src/costs
+import ./src/crowd
 import ./src/fraction
 import ./src/harm
 import ./src/kinds
@@ -142,6 +143,14 @@ pub fn audit_sampler<State: Key + Copy + Owned, E>(
   target_weight: fn(State) -> Int fails E,
   moves: fn(State) -> List<SamplerMove<State>> fails E,
 ) -> SamplerReport<State> fails Problem | SamplerProblem | E {
+  // That `build`'s sampler holds just what the author's functions say is only tested.
+  claim if succeeds and sampler.build(states, cost, target_weight, moves) returns (built, strays) {
+    result.states == states
+      and result.stray_moves == strays
+      and has_true_routes(built.accepted(), result)
+      and is_true_of_sampler(built, built.accepted(), result)
+  }
+
   (chain, stray_moves) = sampler.build(states, cost, target_weight, moves)
   wrong_costs = costs.wrong_costs(chain.proposed)
   unbalanced_pairs = balance.unbalanced_pairs(chain)
@@ -151,7 +160,15 @@ pub fn audit_sampler<State: Key + Copy + Owned, E>(
   graph = chain.accepted()
   (islands, unreachable, dead_ends) = landscape.separate_groups(graph)
   is_connected = landscape.is_one_circle(islands, dead_ends)
+  traps = landscape.traps(graph)
   unnecessary = removal.unnecessary_kinds(graph)
+  prove graph.nodes.size > 0
+  proof harm.one_island_without_dead_ends(graph, islands, dead_ends)
+  proof harm.traps_can_be_trusted(graph, traps)
+  prove if is_connected { period.can_all_return(chain) } by {
+    period.routes_are_walks(chain, graph)
+  }
+
   SamplerReport {
     states,
     best_cost: landscape.best_cost(graph),
@@ -165,7 +182,7 @@ pub fn audit_sampler<State: Key + Copy + Owned, E>(
     islands,
     unreachable,
     dead_ends,
-    traps: landscape.traps(graph),
+    traps,
     unnecessary_kinds: unnecessary,
     removable_together: removal.removable_together(graph, unnecessary),
   }
@@ -197,4 +214,36 @@ spec fn can_be_trusted<State>(graph: move_graph.MoveGraph, found: Report<State>)
     and found.is_clean() == (has_no_fault and harm.is_connected(graph))
     and (every trap in found.traps { harm.is_real_trap(graph, trap) })
     and harm.misses_no_trap(graph, found.traps)
+}
+
+// What's proved of a sampler's groups, traps and kinds. `graph` has the moves that can be accepted.
+spec fn has_true_routes<State>(graph: move_graph.MoveGraph, found: SamplerReport<State>) -> Bool {
+  landscape.is_best_cost(graph, found.best_cost)
+    and landscape.lists_islands(graph, found.islands)
+    and landscape.lists_unreachable(graph, found.unreachable)
+    and landscape.lists_dead_ends(graph, found.dead_ends)
+    and landscape.lists_traps(graph, found.traps)
+    and (every trap in found.traps { harm.is_real_trap(graph, trap) })
+    and harm.misses_no_trap(graph, found.traps)
+    and removal.lists_unnecessary(graph, found.unnecessary_kinds)
+    and removal.are_removable_together(graph, found.removable_together)
+    and found.is_connected() == harm.is_connected(graph)
+}
+
+// What's proved of the rest of a sampler's report, and its verdict.
+spec fn is_true_of_sampler<State>(
+  chain: sampler.Sampler,
+  graph: move_graph.MoveGraph,
+  found: SamplerReport<State>,
+) -> Bool {
+  has_no_fault = found.wrong_costs.is_empty() and found.stray_moves.is_empty()
+  settles = harm.is_connected(graph) and crowd.is_target_kept(chain) and found.period == 1
+  chain.is_accepted(graph)
+    and costs.lists_wrong_costs(chain.proposed, found.wrong_costs)
+    and costs.has_each_once(found.wrong_costs)
+    and balance.lists_unbalanced_pairs(chain, found.unbalanced_pairs)
+    and found.keeps_target == crowd.is_target_kept(chain)
+    and (found.period is not none) == harm.is_connected(graph)
+    and (if found.period is some(length) { period.is_period(chain, length) })
+    and found.is_clean() == (has_no_fault and settles)
 }

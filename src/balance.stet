@@ -29,7 +29,7 @@ pub fn unbalanced_pairs(sampler: Sampler) -> List<UnbalancedPair> {
   prove every from, outflows in flows { are_flows_from(sampler, from, outflows) }
   no_flow = Ratio.zero()
   spec all = Scale { parts: crowd_of(sampler) }
-  prove no_flow.equals(0, all.parts) and (offers.is_empty() or all.parts > 0)
+  prove no_flow.equals(0, all.parts) and all.parts > 0
   var found = List<UnbalancedPair>()
   for from, outflows in flows {
     invariant are_true_pairs(sampler, found) and every pair in found { pair.from < from }

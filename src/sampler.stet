@@ -46,7 +46,8 @@ pub data Sampler {
   acceptances: List<List<Chance>>,
   target_weights: List<TargetWeight>,
 }
-  where acceptances.size == proposed.nodes.size,
+  where proposed.nodes.size > 0,
+    acceptances.size == proposed.nodes.size,
     target_weights.size == proposed.nodes.size,
     every at, node in proposed.nodes { acceptances[at].size == node.edges.size }
 
