@@ -1,5 +1,5 @@
 # moveaudit
-A Stet package that checks the moves of a local search or a sampler. Faulty moves fail quietly: the search still runs, and just returns worse answers. Give `audit` an instance that's small enough to list, and it tries every move from every state.
+A Stet package that checks the moves of a local search or a sampler. Faulty moves fail quietly: the search still runs, and just returns worse answers. Give `audit` an instance that's small enough to list, and it tries every move from every state. For a sampler that aims at a target and turns some moves down, use [`audit_sampler`](#auditing-a-sampler).
 
 Add it to your project with `stet add DIR local/moveaudit`, where DIR is this folder.
 
@@ -68,7 +68,80 @@ A finding gives a state as its position in your list, and a move as `moves(state
 
 `faulty_kinds()` names the kinds that have a fault, `is_connected()` says whether every state reaches every other, and `is_clean()` asks for no faults and that too. `describe(name, examples)` is the text above, with your own names for states.
 
-An unnecessary kind may still speed a search up or lead out of traps, and removing it changes the other moves' chances, so audit again afterward. Uneven pairs matter to a sampler, and seldom to an optimizer. If your sampler applies a Hastings correction they're expected, and that correction isn't audited.
+An unnecessary kind may still speed a search up or lead out of traps, and removing it changes the other moves' chances, so audit again afterward. Uneven pairs matter to a sampler, and seldom to an optimizer. If your sampler applies a Hastings correction they're expected, and `audit_sampler` checks that correction.
+
+**The cause of a fault may be another kind.** In both audits each kind is judged by its own moves. If "add" and "drop" undo each other, and a third kind upsets the same two states, all three are called faulty. A kind can also upset others and not be named, just by taking a share of one state's proposals.
+
+## Auditing a sampler
+A sampler proposes a move by weight, and then accepts it or stays put. This one aims at the shares 4/7, 2/7 and 1/7 by the Metropolis rule, and forgets that the ends of its line have only one move.
+
+```stet
+import local/moveaudit { Acceptance, SamplerMove, audit_sampler }
+
+fn cost(x: Int) -> Int { x }
+
+// Each unit of cost halves a state's share.
+fn target_weight(x: Int) -> Int { 1 << (2 - cost(x)) }
+
+fn step(kind: Str, from: Int, to: Int) -> SamplerMove<Int> {
+  (here, there) = (target_weight(from), target_weight(to))
+  SamplerMove { kind, to, cost_change: to - from, acceptance: Acceptance(min(there, here), here) }
+}
+
+fn moves(x: Int) -> List<SamplerMove<Int>> {
+  var found = List<SamplerMove<Int>>()
+  if x > 0 { found.push(step("down", x, x - 1)) }
+  if x < 2 { found.push(step("up", x, x + 1)) }
+  found
+}
+
+fn main() -> u8 {
+  report = audit_sampler([0, 1, 2], cost, target_weight, moves)
+  Console.print("{report}")
+  if report.is_clean() { 0 } else { 1 }
+}
+```
+```
+Faults found in 3 states. The best cost is 0.
+FAULT: The target isn't kept, since the flow into some state differs from the flow out.
+The period is 1.
+The long-run shares' distance from the target is 0.158730159.
+Move kinds (2)
+  up: FAULTY, 2 moves, 2 unbalanced pairs
+  down: FAULTY, 2 moves, 2 unbalanced pairs
+Unbalanced pairs (2)
+  0 -> 1 has flow 2/7, and back has 1/7. Hastings accepts 1/4, and 1 back
+  2 -> 1 has flow 1/7, and back has 1/14. Hastings accepts 1, and 1 back
+Long-run shares (3)
+  1 has 0.444444444, and its target is 0.285714286
+  0 has 0.444444444, and its target is 0.571428571
+  2 has 0.111111111, and its target is 0.142857143
+```
+To mend it, give the moves of each pair, both ways, their Hastings acceptances in place of their own.
+
+Besides what `audit` takes, you supply:
+- **A target weight** for each state, which is an Int of at least 1. Its target share is its weight over the total.
+- **An acceptance** for each move, which is 1 unless you say otherwise. A move with acceptance 0 takes its share of the proposals but leads nowhere, so use that for one that your sampler turns down as invalid. It isn't stray, and is no link, detour or exit from a trap. Its cost is still checked if its destination is valid.
+
+`audit_sampler` fails as `audit` does, or with a `SamplerProblem` that names a state, if a target weight is under 1, or a proposed move's acceptance is outside 0 to 1 or has a denominator under 1.
+
+Its report has these fields in place of `missing_reversals`, `uneven_pairs` and `biased_states`. The *flow* from one state to another is its target share times its chance of stepping there, by any move.
+
+| Field | What it has |
+|-|-|
+| `unbalanced_pairs` | Two states whose flows differ, with both flows and the Hastings acceptance for each way that's proposed, as exact `BigFraction`s |
+| `keeps_target` | Whether the flow into each state equals the flow out |
+| `period` | The greatest common divisor of the lengths of all round trips, where staying put is one of length 1. It's none unless every state reaches every other |
+| `long_run` | `:found(visits)`, with each state's long-run share in `shares`, its target in `target_shares`, and half the sum of their gaps in `distance`, all right to 0.000000001. Otherwise it's `:not_connected`, or `:too_many_states` if there are over 2,048 and the target isn't kept |
+
+A `Share` prints readably however tiny it is, as in 2.28850e-954, and `to_float()` gives the nearest F64.
+
+`is_clean()` asks for no wrong cost or stray move, that every state reaches every other, that the target is kept and that the period is 1. The chance of being in each state then tends to its target share, from any start, though it may take very long. Unbalanced pairs can cancel out, as on a one-way ring, so a kind is only blamed for one if the target isn't kept.
+
+### Giving a temperature in whole weights
+At a temperature T, a state's share is in proportion to exp(-cost / T). Say that your costs run from `best` to `worst`.
+- **Exactly.** Pick whole numbers `a < b`, so that each unit of cost multiplies a share by a/b. That's T = 1 / ln(b/a), so 1/2 is about 1.44, and 9/10 about 9.49. Give a state the weight `a.pow(cost - best) * b.pow(worst - cost)`, and accept a rise of `d` with `Acceptance(a.pow(d), b.pow(d))`. The weights have to fit in an Int, so the costs can span 62 with 1/2, but only 18 with 9/10.
+- **By rounding,** for any T and any span. Take the whole part of 10^18 × exp(-(cost - best) / T), or 1 if that's 0. All the states that are over about 41 T worse than the best then weigh the same. Work each acceptance out from those whole weights, as the example does. Balance is decided exactly, so one that you round from exp() by itself will usually miss the target, though by a distance that's too small to show.
 
 ## Size
 40,320 tours with 2.3 million moves take about 3 seconds and 350 MB, and 362,880 tours with 26 million take about 40 seconds and 3.5 GB. More than 2^30 states or moves cause a panic, where a move that has no route back counts twice.

@@ -78,3 +78,15 @@ END
 
 stet run src/main.stet | grep -Fx 'No faults in 2 states. The best cost is 0.'
 stet prove
+
+# Each of the README's examples finds a fault, and prints just what's shown under it.
+block() { awk -v wanted="$1" '/^```/ { fences++; next } fences == 2 * wanted - 1' "$package/README.md"; }
+
+for example in 1 3; do
+  block $example > src/main.stet
+  block $((example + 1)) > expected.txt
+  status=0
+  stet run src/main.stet > printed.txt || status=$?
+  diff expected.txt printed.txt
+  test $status = 1
+done

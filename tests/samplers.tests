@@ -167,7 +167,7 @@ pub fn near_twins(back: (Int, Int)) -> Sampler {
 }
 
 // With few values flows are often equal, and with huge ones their products fit no fixed size.
-type Numbers = ones | few | huge
+pub type Numbers = ones | few | huge
 
 fn Numbers.draw(self, edit rng: random.Rng) -> Int {
   match self {

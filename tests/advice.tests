@@ -1,0 +1,95 @@
+// Follows the README's advice for samplers.
+
+import moveaudit { Acceptance, BigFraction, SamplerMove, SamplerReport, audit_sampler }
+import ./samplers { Odds }
+import ./searches { Drawn }
+
+// A sampler that proposes each state evenly. A state is its own cost.
+fn audit_costs(
+  costs: [Int],
+  target_weight: fn(Int) -> Int,
+  accept: fn(Int, Int) -> Acceptance,
+) -> SamplerReport<Int> {
+  audit_sampler(costs, cost => cost, target_weight, from => {
+    costs.map(to => SamplerMove {
+      kind: "go",
+      to,
+      cost_change: to - from,
+      acceptance: accept(from, to),
+    })
+  })
+}
+
+fn expect_temperature(report: SamplerReport<Int>, temperature: F64) {
+  expect report.is_clean() and report.unbalanced_pairs.is_empty()
+  :found(visits) = report.long_run else panic("a clean sampler has long-run shares")
+  odds = report.states.map(cost => (-F64(cost - report.best_cost) / temperature).exp())
+  var total = 0.0
+  for each in odds { total += each }
+  for at, share in visits.shares { expect (share.to_float() - odds[at] / total).abs() < 1e-9 }
+}
+
+test "powers of a and b give a temperature exactly" {
+  (a, b, span) = each((1, 2, 62), (2, 3, 39), (9, 10, 18))
+  (best, worst) = (-5, span - 5)
+  report = audit_costs(
+    [best, best + 1, best + 7, worst],
+    cost => a.pow(cost - best) * b.pow(worst - cost),
+    (from, to) => Acceptance(a.pow(max(to - from, 0)), b.pow(max(to - from, 0))),
+  )
+
+  expect_temperature(report, 1.0 / (F64(b) / F64(a)).ln())
+}
+
+fn rounded(rise: Int, temperature: F64) -> Int {
+  max(1, (1e18 * (-F64(rise) / temperature).exp()).to_int() else panic("it's at most 1e18"))
+}
+
+test "rounded weights give any temperature, if the acceptances come from them" {
+  temperature = each(0.01, 1.7, 250.0)
+  report = audit_costs(
+    [3, 4, 9, 40, 5000],
+    cost => rounded(cost - 3, temperature),
+    (from, to) => {
+      (here, there) = (rounded(from - 3, temperature), rounded(to - 3, temperature))
+      Acceptance(min(there, here), here)
+    },
+  )
+
+  expect_temperature(report, temperature)
+}
+
+test "acceptances that are rounded by themselves miss the target" {
+  report = audit_costs(
+    [3, 4, 9],
+    cost => rounded(cost - 3, 1.7),
+    (from, to) => { Acceptance(rounded(max(to - from, 0), 1.7), rounded(0, 1.7)) },
+  )
+
+  expect not report.keeps_target
+  expect report.long_run is :found(visits) and visits.distance < 1e-9
+}
+
+fn as_acceptance(fraction: BigFraction) -> Acceptance? {
+  Acceptance(try fraction.numerator.to_int(), try fraction.denominator.to_int())
+}
+
+test "a sampler that's given its Hastings acceptances balances" (drawn: Drawn, odds: Odds) {
+  // With huge target weights they wouldn't fit in an Int.
+  var sampler = Odds { ..odds, targets: :few }.sampler(drawn.search())
+  for pair in sampler.report().unbalanced_pairs {
+    for (from, to, hastings) in [
+      (pair.from, pair.to, some(pair.forward_hastings)),
+      (pair.to, pair.from, pair.reverse_hastings),
+    ] {
+      for index, move in sampler.search.moves[from] {
+        if move.to == to and hastings is some(fraction) {
+          sampler.acceptances[from][index] = as_acceptance(fraction) else panic("it's small")
+        }
+      }
+    }
+  }
+
+  report = sampler.report()
+  expect report.unbalanced_pairs.is_empty() and report.keeps_target
+}
