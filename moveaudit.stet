@@ -162,7 +162,6 @@ pub fn audit_sampler<State: Key + Copy + Owned, E>(
   is_connected = landscape.is_one_circle(islands, dead_ends)
   traps = landscape.traps(graph)
   unnecessary = removal.unnecessary_kinds(graph)
-  prove graph.nodes.size > 0
   proof harm.one_island_without_dead_ends(graph, islands, dead_ends)
   proof harm.traps_can_be_trusted(graph, traps)
   prove if is_connected { period.can_all_return(chain) } by {

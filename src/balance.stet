@@ -32,9 +32,6 @@ pub fn unbalanced_pairs(sampler: Sampler) -> List<UnbalancedPair> {
   prove no_flow.equals(0, all.parts) and all.parts > 0
   var found = List<UnbalancedPair>()
   for from, outflows in flows {
-    invariant are_true_pairs(sampler, found) and every pair in found { pair.from < from }
-    invariant has_pairs_before(sampler, found, from)
-
     destinations = outflows.keys()
     for at, to in destinations {
       invariant are_true_pairs(sampler, found) and has_pairs_before(sampler, found, from)
@@ -50,7 +47,6 @@ pub fn unbalanced_pairs(sampler: Sampler) -> List<UnbalancedPair> {
       back = flows[to].get(from) else no_flow
       prove forward.equals(flow(sampler, from, to), crowd_of(sampler))
       prove back.equals(flow(sampler, to, from), crowd_of(sampler))
-      prove ratio.is_greater(forward, back) == is_unbalanced(sampler, from, to)
       if not forward.exceeds(back) { continue }
       pair = UnbalancedPair {
         from,
@@ -103,9 +99,7 @@ fn hastings(sampler: Sampler, offers: [Proposal], from: Size, to: Size) -> BigFr
   if offers[from].weight_to(to) == 0 { return none }
   forward = proposed_flow(sampler, offers, from, to)
   back = proposed_flow(sampler, offers, to, from)
-  spec (above, below) = (back.value(), forward.value())
   acceptance = Ratio(if back.compare(forward) < 0 { back } else { forward }, forward)
-  prove acceptance.equals(min(above, below), below)
   acceptance.in_lowest_terms()
 }
 

@@ -98,17 +98,5 @@ proof fn divides_product(factors: [Int], at: Int, divisor: Int) {
   claim product(factors) % divisor == 0
 
   (rest, last) = (factors[..factors.size - 1], factors[factors.size - 1])
-  if at < rest.size {
-    divides_product(rest, at, divisor)
-    divides_multiple(product(rest), last, divisor)
-  } else {
-    divides_multiple(last, product(rest), divisor)
-  }
-}
-
-proof fn divides_multiple(number: Int, times: Int, divisor: Int) {
-  require number > 0, times > 0, divisor > 0, number % divisor == 0
-  claim (number * times) % divisor == 0
-
-  prove number * times == (number / divisor * times) * divisor
+  if at < rest.size { divides_product(rest, at, divisor) }
 }

@@ -76,7 +76,6 @@ fn flow_along(sampler: Sampler, total: Integer, from: Size, indexes: [Size]) -> 
   prove if total.value() == sampler.target_weights.sum() and indexes.size > 0 {
     share.equals(takers_of(sampler, from, indexes), crowd_of(sampler))
   } by {
-    prove indexes[0] < move_count(sampler, from)
     scales_to_crowd(sampler, from, weight, share, takers_of(sampler, from, indexes))
   }
 

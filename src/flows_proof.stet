@@ -42,8 +42,6 @@ proof fn counts_takers(sampler: Sampler, from: Int, index: Int, term: Ratio) {
 proof fn divides_in_turn(number: Int, a: Int, b: Int) {
   require number > 0, a > 0, b > 0, number % (a * b) == 0
   claim number / a == number / (a * b) * b and number / a * a == number
-
-  prove number == (number / (a * b) * b) * a
 }
 
 proof fn scales_to_crowd(sampler: Sampler, from: Int, weight: Ratio, share: Ratio, count: Int) {

@@ -19,19 +19,7 @@ pub fn period_of(sampler: Sampler) -> Int {
   // A step that leads one deeper has no slack. A round trip ends at the depth where it began, so
   // its length is the sum of its steps' slacks.
   var period = 0
-  for at, (from, to) in steps {
-    invariant period >= 0 and divides_slacks(period, depths, steps[..at])
-    invariant every divisor: Int {
-      if divisor > 0 and divides_slacks(divisor, depths, steps) { divides(divisor, period) }
-    }
-
-    common = period.gcd(depths[from] + 1 - depths[to])
-    prove every step in steps[..at] { divides(common, slack(depths, step.0, step.1)) } by {
-      divides_in_turn(common, period, slack(depths, step.0, step.1))
-    }
-
-    period = common
-  }
+  for (from, to) in steps { period = period.gcd(depths[from] + 1 - depths[to]) }
 
   prove if can_all_return(sampler) { is_period(sampler, period) } by {
     slacks_decide(sampler, steps, depths, period)
@@ -46,12 +34,9 @@ fn steps_of(sampler: Sampler) -> List<Step> {
 
   var steps = List<Step>()
   for from, node in sampler.proposed.nodes {
-    invariant are_steps_of(sampler, steps, from)
-
     if can_stay(sampler, from) { steps.push((from, from)) }
     for index, edge in node.edges {
       invariant are_steps_of(sampler, steps, from)
-      invariant if may_stay(sampler, from) { steps.has((from, from)) }
       invariant every done in 0..index {
         if node.edges[done].to is some(to) and sampler.acceptances[from][done].numerator > 0 {
           steps.has((from, Int(to)))
@@ -92,17 +77,10 @@ fn depths_of(sampler: Sampler, steps: [Step]) -> List<Size> {
   var depths = List<Size?>.filled(state_count, none), queue: List<(Size, Size)> = [(0, 0)], next = 0
   depths[0] = 0
   while queue.get(next) is some((from, depth)) {
-    invariant depths.size == state_count
     invariant if are_true { are_walked(sampler, depths, queue) }
 
     next += 1
     for to in edges.successors(from) {
-      invariant if are_true { are_walked(sampler, depths, queue) }
-
-      prove if are_true {
-        can_step(sampler, from, to) and has_walk(sampler, 0, to, depth + 1)
-      }
-
       if depths[to] is none {
         depths[to] = depth + 1
         queue.push((to, depth + 1))

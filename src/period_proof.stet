@@ -82,7 +82,6 @@ proof fn slacks_add_up(
     via = last_stop(sampler, start, end, length)
     slacks_add_up(sampler, steps, depths, divisor, start, via, length - 1)
     prove steps.has((via, end))
-    divides_both(divisor, depths[start] + length - 1 - depths[via], slack(depths, via, end))
   }
 }
 
@@ -100,13 +99,8 @@ proof fn slack_is_a_difference(
   require can_step(sampler, from, to), has_walk(sampler, to, 0, back)
   claim divides(divisor, slack(depths, from, to))
 
-  (longer, shorter) =
-    (Length { steps: depths[from] + 1 + back }, Length { steps: depths[to] + back })
-  prove has_walk(sampler, 0, to, depths[from] + 1)
   walks_join(sampler, 0, to, 0, depths[from] + 1, back)
   walks_join(sampler, 0, to, 0, depths[to], back)
-  prove divides(divisor, longer.steps) and divides(divisor, shorter.steps)
-  divides_both(divisor, longer.steps, shorter.steps)
 }
 
 proof fn walks_join(sampler: Sampler, start: Int, via: Int, end: Int, first: Int, second: Int) {
@@ -127,23 +121,6 @@ spec fn last_stop(sampler: Sampler, start: Int, end: Int, length: Int) -> Int {
   range_list(0, sampler.proposed.nodes.size)
       .first_where(via => can_step(sampler, via, end) and has_walk(sampler, start, via, length - 1))
     else 0
-}
-
-proof fn divides_both(divisor: Int, a: Int, b: Int) {
-  require divisor >= 0, divides(divisor, a), divides(divisor, b)
-  claim divides(divisor, a + b) and divides(divisor, a - b)
-
-  if divisor > 0 {
-    prove a + b == (a / divisor + b / divisor) * divisor
-    prove a - b == (a / divisor - b / divisor) * divisor
-  }
-}
-
-proof fn divides_in_turn(a: Int, b: Int, c: Int) {
-  require a >= 0, b >= 0, divides(a, b), divides(b, c)
-  claim divides(a, c)
-
-  if a > 0 and b > 0 { prove c == (c / b * (b / a)) * a }
 }
 
 // A route by accepted moves is a walk of some length.

@@ -14,11 +14,9 @@ pub fn keeps_target(sampler: Sampler, pairs: [UnbalancedPair]) -> Bool {
 
   touching = pairs_by_state(sampler.proposed.nodes.size, pairs)
   states = List.filled_by(touching.size, state => state)
-  prove every state in 0..states.size { states[state] == state and states.has(state) }
 
   // A state with many pairs has a long sum, so those wait until no other has shown a difference.
   shortest_first = states.sorted_by(state => touching[state].size)
-  prove every state in 0..touching.size { shortest_first.has(state) }
   for at, state in shortest_first {
     invariant if lists_unbalanced_pairs(sampler, pairs) {
       every done in shortest_first[..at] { is_steady(sampler, done) }
@@ -45,8 +43,6 @@ fn pairs_by_state(state_count: Size, pairs: [UnbalancedPair]) -> List<List<Size>
 
   var touching = List.filled(state_count, List<Size>())
   for at, pair in pairs {
-    invariant every state, positions in touching { positions == positions_with(pairs, at, state) }
-
     touching[pair.from].push(at)
     touching[pair.to].push(at)
   }

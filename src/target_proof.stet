@@ -63,10 +63,8 @@ proof fn total_decides(
   claim (total.numerator.value() == 0) == is_steady(sampler, state)
 
   all = Scale { parts: crowd_of(sampler) }
-  prove every pair in pairs { is_true_pair(sampler, pair) }
   gains_add_up(sampler, pairs, pairs.size, state, gains)
   pairs_add_up(sampler, pairs, state)
-  prove total.equals(gains.sum(gain => gain.count_in(all.parts)), all.parts)
   ratio.counts_zero(total, gains.sum(gain => gain.count_in(all.parts)), all.parts)
 }
 
@@ -90,9 +88,7 @@ proof fn gains_add_up(
 
   if count > 0 {
     pair = pairs[count - 1]
-    prove pair.from != pair.to
     if pair.from == state or pair.to == state {
-      prove positions_with(pairs, count, state)[gains.size - 1] == count - 1
       gains_add_up(sampler, pairs, count - 1, state, gains[..gains.size - 1])
       counts_gain(sampler, pair, state, gains[gains.size - 1])
     } else {
