@@ -146,7 +146,9 @@ At a temperature T, a state's share is in proportion to exp(-cost / T). Say that
 ## Size
 40,320 tours with 2.3 million moves take about 3 seconds and 350 MB, and 362,880 tours with 26 million take about 40 seconds and 3.5 GB. More than 2^30 states or moves cause a panic, where a move that has no route back counts twice.
 
-Finding unnecessary kinds can take much longer in two cases:
+`audit_sampler` takes about a second for 1.1 million moves, and 19 seconds and 5.3 GB for 13 million. If the target isn't kept, solving for the long-run shares adds a few seconds at 2,048 states. That many with a move between every two, all unbalanced, take 13 seconds and 2.2 GB. Exact sums over many different denominators grow faster than their terms: 20,000 from one state to another take 1.5 seconds.
+
+In both audits, finding unnecessary kinds can take much longer in two cases:
 - **Hundreds of kinds.** Each adds a few passes over all the moves. A million moves take half a second as one kind, and 20 seconds as 1,000 kinds. So keep a move's arguments out of its kind's name.
 - **One-way moves whose detours are long.** The time is then quadratic. A one-way line with leaps of half its length takes under a second for 100,000 states, and 45 seconds for a million.
 
@@ -163,10 +165,17 @@ These hold whenever `audit` returns or fails. A move of weight 0 doesn't count a
 - **Verdicts.** `is_connected()` is true exactly when every state reaches every other. `is_clean()` is true exactly when that's so and there's no wrong cost, stray move, missing reversal or uneven pair.
 - None of those findings is listed twice.
 
+These hold whenever `audit_sampler` returns, of the moves, acceptances and target weights that it recorded. Recording them is only tested.
+- **Unbalanced pairs.** Two states are listed, once, exactly when their flows differ, from the side with the larger. Both flows and both Hastings acceptances have the right values, however large the numbers. That reducing a fraction keeps its value is checked on every call.
+- **The target.** `keeps_target` is true exactly when the flow into every state equals the flow out.
+- **The period.** There's one exactly when every state reaches every other, and it's the greatest common divisor of the lengths of all round trips.
+- **The verdict.** `is_clean()` is true exactly when no wrong cost or stray move is listed, every state reaches every other, the target is kept and the period is 1. That such a sampler tends to its target from any start is the convergence theorem for Markov chains, which isn't proved here.
+- **Wrong costs, groups, traps and removal** are as above, where a move that's never accepted has its cost checked, and leads nowhere.
+
 ### Where the proofs stop
 - All of that is proved for states that are Ints, with any cost and move functions that have no effects. For other states or functions, what's found in the move graph is still proved. But it's then only tested that the graph holds just what your functions return, and that input and stray moves are judged rightly.
-- It isn't proved that `audit` ends, or that it never panics. Indexes and sums that aren't proved safe are checked at run time, and so is that the graph's moves lead to states and kinds that it has.
-- The claims of Stet's own std and graph packages are assumed.
+- It isn't proved that either audit ends, or that it never panics. Indexes and sums that aren't proved safe are checked at run time, and so is that the graph's moves lead to states and kinds that it has.
+- The claims of Stet's own std, big and graph packages are assumed.
 
 If your project runs `stet prove`, it proves some of this package's claims again, which takes up to half a minute the first time.
 
@@ -175,4 +184,7 @@ If your project runs `stet prove`, it proves some of this package's claims again
 - The printed report is compared line by line with the report's fields on those searches, and its headline and its advice on removal are tried against the search itself. Kinds with awkward names are read back from it.
 - The wording of a `Problem`, that each of your functions is called once for each state, and which of two stand-ins is kept are tested on examples.
 - The advice above on weighing two kinds is compared with the chances that it should give.
-- Scripts audit searches of up to 2.3 million moves, check on about twenty shapes that the work grows little faster than the moves, and import the package into a new project.
+- For a sampler, refusals are tested on examples. Stray moves, each kind's counts, `faulty_kinds()`, that fractions are in lowest terms and the text are compared with plain versions on generated samplers, as the proved findings are too. Those that are called clean are run for 2^400 steps from every start, and have to reach the target.
+- Long-run shares and the distance are worked out in floating point, by a method that never subtracts to find a share, and with exponents that don't run out. They're compared with exact solutions on up to 18 states, and with known answers on up to 2,048.
+- The advice on temperatures, and on using the Hastings acceptances, is followed and audited.
+- Scripts audit searches of up to 2.3 million moves and samplers of up to 4.2 million, check on nearly thirty shapes that the work grows little faster than the moves, and import the package into a new project, where they run both examples above.
