@@ -1,7 +1,7 @@
 # Notes
 
 ## Open questions
-- **Is an Int enough for a target weight?** The ticket only says "whole". So a target weight is an Int, as a move's weight is, and so are both parts of an acceptance. One state can then be at most about 2^63 times as likely as another, which limits how cold an exact temperature can be. All that's worked out from them has no limit.
+- **Should a move that leads outside the states be excusable?** The ticket says that an excused kind's faults don't count against the verdict, but rule 5 says that such an audit is never clean, and the ticket doesn't name that rule. So rule 5 is kept: the kind is marked "excused" and isn't called faulty, but the audit isn't clean.
 
 ## Rules that must always hold
 1. A move is reported for a wrong cost exactly when its claimed change differs from the full costs, however large they are.
@@ -15,8 +15,11 @@
 9. A sampler's balance, and whether it keeps its target, are decided exactly, however large the numbers.
 10. A sampler is never called clean unless, from any start, its chance of being in each state tends to the target share.
 11. A program that only uses `audit` builds unchanged, gets the same answers and is no slower for there being an `audit_sampler`.
+12. Excusing one kind never hides a fault of another.
+13. Excusing a kind changes no finding or count.
+14. A program that excuses nothing builds unchanged, gets the same answers and is no slower. So `Report` and `KindSummary` can't gain a field, which would break a pattern that lists them all.
 
-Rules 2 and 3 are about `audit` alone. In rules 4 to 6, a sampler's move that's never accepted leads nowhere.
+Rules 2, 3, 12 and 13 are about `audit` alone. Rule 5 holds whatever is excused. In rules 4 to 6, a sampler's move that's never accepted leads nowhere.
 
 ## Other rules
 - Reachability is from every state, and not from one start.
@@ -31,6 +34,13 @@ Rules 2 and 3 are about `audit` alone. In rules 4 to 6, a sampler's move that's 
 - Groups are listed in the order of their first states. The text shows the most biased states first, whether they gain or lose, and a tie goes to the earlier state.
 - The text lists every kind, however few examples are asked for.
 - The text puts a kind in quotes, as JSON would, if its name is empty, begins or ends with a space, or has a comma, a colon, a quote or a control character. A state is written just as it's named, even over several lines.
+
+### Excused kinds
+- No kind is excused unless it's named. Names match exactly, and one that's repeated or that no move has does no harm.
+- An excused kind is never called faulty, and its wrong costs and missing reversals don't count against the verdict. An uneven pair counts only if a kind that isn't excused is blamed for it.
+- Its moves are still proposed, and still serve as reversals, links, detours and exits.
+- The text marks an excused kind "excused" if it has faults, and "ok" if it has none. If one is marked "excused" and the audit is clean, the headline begins "No unexcused faults".
+- Where examples name their kind, those of excused kinds come last under their heading, before the number of examples is applied. The order is otherwise the report's.
 
 ### Samplers
 - A target weight under 1 is refused, and so is a proposed move whose acceptance is outside 0 to 1 or has a denominator under 1. The acceptance of a move of weight 0 isn't looked at.
