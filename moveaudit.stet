@@ -27,6 +27,7 @@ import ./src/target
 pub type Move<State> = move_graph.Move<State>
 pub type Problem = move_graph.Problem
 pub type Report<State> = report.Report<State>
+pub type ExcusedReport<State> = report.ExcusedReport<State>
 pub type KindSummary = kinds.KindSummary
 pub type StrayMove<State> = move_graph.StrayMove<State>
 pub type WrongCost = costs.WrongCost

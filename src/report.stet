@@ -1,4 +1,4 @@
-part wording
+part excused, wording
 
 import ./bias { BiasedState }
 import ./costs { WrongCost }

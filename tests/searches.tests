@@ -48,6 +48,18 @@ pub fn Search.kinds(self) -> List<Text> {
   Set.of(@moves.flat_map(moves => moves.map(move => move.kind))).keys()
 }
 
+// Choices of kinds to excuse: none, all, each alone and all but each.
+pub fn Search.excuses(self) -> List<List<Text>> {
+  kinds = @kinds()
+  var choices: List<List<Text>> = [[], kinds]
+  for kind in kinds {
+    choices.push([kind])
+    choices.push(kinds.filter(other => other != kind))
+  }
+
+  choices
+}
+
 pub fn Search.has_stray_move(self) -> Bool {
   @moves.any(moves => moves.any(move => move.weight > 0 and move.to >= @costs.size))
 }

@@ -86,6 +86,14 @@ fn expect_plain_verdict(search: Search) {
   is_connected = search.reach((_, _) => true).all(row => not row.has(false))
   expect report.is_connected() == is_connected
   expect report.is_clean() == (is_connected and report.faulty_kinds().is_empty())
+
+  for names in search.excuses() {
+    judged = report.excusing(names)
+    unexcused = faulty.map(kind => kind.name).filter(name => not names.has(name))
+    expect judged.report == report and judged.faulty_kinds() == unexcused
+    expect judged.is_clean()
+      == (is_connected and unexcused.is_empty() and not search.has_stray_move())
+  }
 }
 
 test "the summaries and the verdict match a plain count" (drawn: Drawn) {

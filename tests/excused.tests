@@ -1,0 +1,113 @@
+import moveaudit { Fraction, Move, UnevenPair }
+import ./searches { Search }
+
+// Five states in a ring. Each can step either way, or restart at state 0 and claim no change.
+pub fn ring_with_restarts() -> Search {
+  var search = Search([0, 1, 2, 2, 1])
+  for state in 0..5 {
+    search.one_way("step", state, (state + 1) % 5)
+    search.one_way("step", state, (state + 4) % 5)
+    search.moves[state].push(Move { kind: "restart", to: 0, cost_change: 0 })
+  }
+
+  search
+}
+
+// The same, but the step from 4 to 3 claims 7.
+pub fn ring_with_wrong_step() -> Search {
+  var search = ring_with_restarts()
+  search.moves[4][1].cost_change = 7
+  search
+}
+
+// Three states in a ring, with a "turn" to the next, and perhaps a move "back".
+pub fn turns(has_way_back: Bool) -> Search {
+  var search = Search([0, 0, 0])
+  for state in 0..3 {
+    search.one_way("turn", state, (state + 1) % 3)
+    if has_way_back { search.one_way("back", state, (state + 2) % 3) }
+  }
+
+  search
+}
+
+test "an excused restart isn't faulty, and its findings are still listed" {
+  report = ring_with_restarts().report()
+  expect report.faulty_kinds() == ["restart"] and not report.is_clean()
+
+  judged = report.excusing(["restart"])
+  expect judged.faulty_kinds().is_empty() and judged.is_clean()
+  expect judged.report == report
+  expect report.wrong_costs.size == 4 and report.missing_reversals.size == 2
+  expect report.uneven_pairs.size == 4 and report.unnecessary_kinds == ["restart"]
+}
+
+test "another kind's wrong cost still counts, and keeps its place in the list" {
+  judged = ring_with_wrong_step().report().excusing(["restart"])
+  expect judged.faulty_kinds() == ["step"] and not judged.is_clean()
+  expect judged.report.wrong_costs.map(move => move.kind)
+    == ["restart", "restart", "restart", "step", "restart"]
+}
+
+test "an uneven pair counts until every kind that's blamed for it is excused" {
+  var search = Search([0, 0, 0, 0])
+  for state in 0..4 {
+    if state > 0 { search.one_way("left", state, state - 1) }
+    if state < 3 { search.one_way("right", state, state + 1) }
+  }
+
+  one = search.report().excusing(["left"])
+  both = search.report().excusing(["left", "right"])
+  expect one.faulty_kinds() == ["right"] and not one.is_clean()
+  expect both.faulty_kinds().is_empty() and both.is_clean()
+  for pairs in [one.report.uneven_pairs, both.report.uneven_pairs] {
+    expect pairs == [
+      UnevenPair { from: 0, to: 1, forward: Fraction(1, 1), reverse: Fraction(1, 2) },
+      UnevenPair { from: 3, to: 2, forward: Fraction(1, 1), reverse: Fraction(1, 2) },
+    ]
+  }
+}
+
+test "an excused kind's moves are still links" {
+  judged = turns(has_way_back: false).report().excusing(["turn"])
+  expect judged.report.missing_reversals.size == 3 and judged.report.uneven_pairs.size == 3
+  expect judged.report.is_connected() and judged.report.unnecessary_kinds.is_empty()
+  expect judged.is_clean()
+}
+
+test "an excused kind's moves are still reversals" {
+  judged = turns(has_way_back: true).report().excusing(["back"])
+  expect judged.report.missing_reversals.is_empty() and judged.report.uneven_pairs.is_empty()
+  expect judged.is_clean()
+}
+
+test "names match exactly" {
+  judged = ring_with_restarts().report().excusing([each("Restart", "restart ", "re", "")])
+  expect judged.faulty_kinds() == ["restart"] and not judged.is_clean()
+}
+
+test "a name that's repeated, or that no move has, does no harm" {
+  report = ring_with_restarts().report()
+  expect report.excusing(["restart", "kick", "restart"]) == report.excusing(["restart"])
+}
+
+test "a move to an invalid state is never clean, though its excused kind isn't called faulty" {
+  var search = Search([0])
+  search.moves[0].push(Move { kind: "restart", to: 1, cost_change: 0 })
+  judged = search.report().excusing(["restart"])
+  expect judged.faulty_kinds().is_empty() and not judged.is_clean()
+}
+
+test "a dead end is never clean, though the kind that leads into it is excused" {
+  var search = Search([0, 0])
+  search.one_way("restart", 1, 0)
+  judged = search.report().excusing(["restart"])
+  expect judged.faulty_kinds().is_empty() and not judged.is_clean()
+}
+
+test "a kind that an excused one makes uneven, by its share of the proposals, is still faulty" {
+  var search = ring_with_restarts()
+  search.moves[0].retain(move => move.kind != "restart")
+  judged = search.report().excusing(["restart"])
+  expect judged.faulty_kinds() == ["step"] and not judged.is_clean()
+}
