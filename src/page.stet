@@ -6,10 +6,16 @@ import ./costs { WrongCost }
 import ./landscape { Group }
 import ./move_graph { StrayMove }
 
-pub data Page { examples: Size, lines: List<Text> }
+pub data Page { examples: Size, excused: Set<Text> = Set(), lines: List<Text> }
 
-pub fn headline(is_clean: Bool, state_count: Size, best_cost: Int) -> Text {
-  verdict = if is_clean { "No faults" } else { "Faults found" }
+pub fn headline(
+  is_clean: Bool,
+  state_count: Size,
+  best_cost: Int,
+  has_excused_faults: Bool = false,
+) -> Text {
+  all_clear = if has_excused_faults { "No unexcused faults" } else { "No faults" }
+  verdict = if is_clean { all_clear } else { "Faults found" }
   "{verdict} in {state_count.with_noun("state", "states")}. The best cost is {best_cost}."
 }
 
@@ -30,6 +36,19 @@ pub fn Page.section<T>(
   }
 }
 
+// A section whose findings name their kind. Those of excused kinds come last, so that they don't
+// crowd out the others.
+pub fn Page.moves<T>(edit self, title: Str, moves: [T], kind: fn(T) -> Text, line: fn(T) -> Text) {
+  if @excused.is_empty() { return @section(title, moves, line) }
+
+  var first = List<Size>(), last = List<Size>()
+  for at, move in moves {
+    if @excused.has(kind(move)) { last.push(at) } else { first.push(at) }
+  }
+
+  @section(title, first + last, at => line(moves[at]))
+}
+
 // `names` has the names of the valid states, and `name` gives any other's.
 pub fn Page.bad_moves<State>(
   edit self,
@@ -38,8 +57,13 @@ pub fn Page.bad_moves<State>(
   names: [Text],
   name: fn(State) -> Text,
 ) {
-  @section("Wrong costs", wrong_costs, move => wrong_cost_line(move, names))
-  @section("Moves to invalid states", stray_moves, move => stray_line(move, names, name))
+  @moves("Wrong costs", wrong_costs, move => move.kind, move => wrong_cost_line(move, names))
+  @moves(
+    "Moves to invalid states",
+    stray_moves,
+    move => move.kind,
+    move => stray_line(move, names, name),
+  )
 }
 
 pub fn Page.groups(
@@ -76,13 +100,20 @@ pub fn kind_name(kind: Str) -> Text {
 fn kind_names(kinds: [Text]) -> Text { kinds.map(kind => kind_name(kind)).join(", ") }
 
 // A kind's line. `faults` has a count of each sort of fault, and what one is called.
-pub fn summary_line(kind: Str, moves: Int, is_faulty: Bool, faults: [(Int, Str)]) -> Text {
+pub fn summary_line(
+  kind: Str,
+  moves: Int,
+  is_faulty: Bool,
+  faults: [(Int, Str)],
+  is_excused: Bool = false,
+) -> Text {
   var counts: List<Text> = [moves.with_noun("move", "moves")]
   for (count, fault) in faults {
     if count > 0 { counts.push(count.with_noun(fault, "{fault}s")) }
   }
 
-  "{kind_name(kind)}: {if is_faulty { "FAULTY" } else { "ok" }}, {counts.join(", ")}"
+  mark = if not is_faulty { "ok" } else if is_excused { "excused" } else { "FAULTY" }
+  "{kind_name(kind)}: {mark}, {counts.join(", ")}"
 }
 
 fn wrong_cost_line(move: WrongCost, names: [Text]) -> Text {

@@ -6,14 +6,40 @@ pub Report<State: Shown> is Shown {
   fn text(self) -> Text { @describe(state => "{state}") }
 }
 
+pub ExcusedReport<State: Shown> is Shown {
+  fn text(self) -> Text { @describe(state => "{state}") }
+}
+
 // Describes the report for a person, with at most `examples` findings under each heading. `name`
 // says how a state is written.
 pub fn Report.describe(self, name: fn(State) -> Text, examples: Size = 3) -> Text {
+  @describe_verdict(@is_clean(), Set(), name, examples)
+}
+
+// The same, but excused kinds are marked, and their examples come last.
+pub fn ExcusedReport.describe(self, name: fn(State) -> Text, examples: Size = 3) -> Text {
+  @report.describe_verdict(@is_clean(), @excused, name, examples)
+}
+
+fn Report.describe_verdict(
+  self,
+  is_clean: Bool,
+  excused: Set<Text>,
+  name: fn(State) -> Text,
+  examples: Size,
+) -> Text {
   names = @states.map(name)
-  var page = Page { examples, lines: [headline(@is_clean(), @states.size, @best_cost)] }
-  page.section("Move kinds", @kinds, kind_line, limit: @kinds.size)
+  has_excused_faults = @kinds.any(kind => kind.is_faulty() and excused.has(kind.name))
+  first_line = headline(is_clean, @states.size, @best_cost, has_excused_faults)
+  var page = Page { examples, excused, lines: [first_line] }
+  page.section("Move kinds", @kinds, kind => kind_line(kind, excused), limit: @kinds.size)
   page.bad_moves(@wrong_costs, @stray_moves, names, name)
-  page.section("Missing reversals", @missing_reversals, move => reversal_line(move, names))
+  page.moves(
+    "Missing reversals",
+    @missing_reversals,
+    move => move.kind,
+    move => reversal_line(move, names),
+  )
   page.section("Uneven proposals", @uneven_pairs, pair => uneven_line(pair, names))
 
   most_biased = @biased_states.sorted_by(biased => -biased.gain.abs())
@@ -24,13 +50,15 @@ pub fn Report.describe(self, name: fn(State) -> Text, examples: Size = 3) -> Tex
   page.lines.join("\n")
 }
 
-fn kind_line(kind: KindSummary) -> Text {
-  summary_line(kind.name, kind.moves, kind.is_faulty(), [
+fn kind_line(kind: KindSummary, excused: Set<Text>) -> Text {
+  faults = [
     (kind.wrong_costs, "wrong cost"),
     (kind.stray_moves, "invalid destination"),
     (kind.missing_reversals, "missing reversal"),
     (kind.uneven_pairs, "uneven pair"),
-  ])
+  ]
+
+  summary_line(kind.name, kind.moves, kind.is_faulty(), faults, is_excused: excused.has(kind.name))
 }
 
 fn reversal_line(move: MissingReversal, names: [Text]) -> Text {

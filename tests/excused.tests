@@ -2,7 +2,7 @@ import moveaudit { Fraction, Move, UnevenPair }
 import ./searches { Search }
 
 // Five states in a ring. Each can step either way, or restart at state 0 and claim no change.
-pub fn ring_with_restarts() -> Search {
+fn ring_with_restarts() -> Search {
   var search = Search([0, 1, 2, 2, 1])
   for state in 0..5 {
     search.one_way("step", state, (state + 1) % 5)
@@ -14,14 +14,14 @@ pub fn ring_with_restarts() -> Search {
 }
 
 // The same, but the step from 4 to 3 claims 7.
-pub fn ring_with_wrong_step() -> Search {
+fn ring_with_wrong_step() -> Search {
   var search = ring_with_restarts()
   search.moves[4][1].cost_change = 7
   search
 }
 
 // Three states in a ring, with a "turn" to the next, and perhaps a move "back".
-pub fn turns(has_way_back: Bool) -> Search {
+fn turns(has_way_back: Bool) -> Search {
   var search = Search([0, 0, 0])
   for state in 0..3 {
     search.one_way("turn", state, (state + 1) % 3)
@@ -110,4 +110,48 @@ test "a kind that an excused one makes uneven, by its share of the proposals, is
   search.moves[0].retain(move => move.kind != "restart")
   judged = search.report().excusing(["restart"])
   expect judged.faulty_kinds() == ["step"] and not judged.is_clean()
+}
+
+test "the text marks an excused kind, and its headline says that faults were excused" {
+  expect "{ring_with_restarts().report().excusing(["restart"])}".starts_with("""
+    No unexcused faults in 5 states. The best cost is 0.
+    Move kinds (2)
+      step: ok, 10 moves
+      restart: excused, 5 moves, 4 wrong costs, 2 missing reversals, 4 uneven pairs
+    """)
+}
+
+test "an excused kind's examples don't crowd out another's" {
+  judged = ring_with_wrong_step().report().excusing(["restart"])
+  page = judged.describe(state => "{state}", examples: 3)
+  expect page.starts_with("Faults found")
+  expect page.contains("""
+    Wrong costs (5)
+      step: 4 -> 3 claims 7, but is 1
+      restart: 1 -> 0 claims 0, but is -1
+      restart: 2 -> 0 claims 0, but is -2
+      and 2 more
+    """)
+}
+
+test "an excused kind that has no faults is ok, and leaves the headline alone" {
+  expect "{turns(has_way_back: true).report().excusing(["back"])}".starts_with("""
+    No faults in 3 states. The best cost is 0.
+    Move kinds (2)
+      turn: ok, 3 moves
+      back: ok, 3 moves
+    """)
+}
+
+test "names that are repeated, or that no move has, don't change the text" {
+  report = ring_with_restarts().report()
+  expect "{report.excusing(["Restart"])}" == "{report}"
+  expect "{report.excusing(["restart", "kick", "restart"])}" == "{report.excusing(["restart"])}"
+}
+
+test "a kind is excused by its own name, and not by how the text quotes it" {
+  var search = Search([0])
+  search.moves[0].push(Move { kind: "kick, hard", to: 0, cost_change: 1 })
+  expect "{search.report().excusing(["kick, hard"])}".contains(`"kick, hard": excused, 1 move`)
+  expect not search.report().excusing([`"kick, hard"`]).is_clean()
 }

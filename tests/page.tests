@@ -60,7 +60,7 @@ fn step(report: Report<Int>, from: Int, to: Int) -> Text {
   "{name(report, from)} -> {name(report, to)}"
 }
 
-fn kind_lines(report: Report<Int>) -> List<Text> {
+fn kind_lines(report: Report<Int>, excused: [Text]) -> List<Text> {
   report.kinds.map(kind => {
     var faults = ""
     if kind.wrong_costs > 0 { faults += ", {counted(kind.wrong_costs, "wrong cost")}" }
@@ -73,7 +73,8 @@ fn kind_lines(report: Report<Int>) -> List<Text> {
     }
 
     if kind.uneven_pairs > 0 { faults += ", {counted(kind.uneven_pairs, "uneven pair")}" }
-    "{kind.name}: {if faults == "" { "ok" } else { "FAULTY" }}, {counted(kind.moves, "move")}{faults}"
+    mark = if excused.has(kind.name) { "excused" } else { "FAULTY" }
+    "{kind.name}: {if faults == "" { "ok" } else { mark }}, {counted(kind.moves, "move")}{faults}"
   })
 }
 
@@ -135,7 +136,29 @@ fn findings(report: Report<Int>) -> List<(Text, List<Text>)> {
 
 fn expect_true_page(search: Search, examples: Size) {
   report = search.report()
-  verdict = if report.is_clean() { "No faults" } else { "Faults found" }
+  expect sections_of(report.describe(state => "s{state}", examples))
+    == expected_page(search, report, report.is_clean(), [], examples)
+}
+
+fn expect_true_excused_pages(search: Search, examples: Size) {
+  report = search.report()
+  for names in search.excuses() {
+    judged = report.excusing(names)
+    expect sections_of(judged.describe(state => "s{state}", examples))
+      == expected_page(search, report, judged.is_clean(), names, examples)
+  }
+}
+
+fn expected_page(
+  search: Search,
+  report: Report<Int>,
+  is_clean: Bool,
+  excused: [Text],
+  examples: Size,
+) -> List<Section> {
+  kinds = kind_lines(report, excused)
+  var verdict = if is_clean { "No faults" } else { "Faults found" }
+  if is_clean and kinds.any(line => line.contains(": excused")) { verdict = "No unexcused faults" }
   best = search.costs.sorted()[0]
   var expected: List<Section> = [
     Section {
@@ -144,15 +167,13 @@ fn expect_true_page(search: Search, examples: Size) {
   ]
 
   if report.kinds.size > 0 {
-    expected.push(Section {
-      heading: "Move kinds ({report.kinds.size})",
-      lines: kind_lines(report),
-    })
+    expected.push(Section { heading: "Move kinds ({report.kinds.size})", lines: kinds })
   }
 
   for (title, all) in findings(report) {
     if all.is_empty() { continue }
-    var lines = copy all.first_items(examples)
+    in_order = all.sorted_by(line => excused.any(kind => line.starts_with("{kind}: ")))
+    var lines = copy in_order.first_items(examples)
     if all.size > examples { lines.push("and {all.size - examples} more") }
     expected.push(Section { heading: "{title} ({all.size})", lines })
   }
@@ -163,11 +184,19 @@ fn expect_true_page(search: Search, examples: Size) {
     expected.push(Section { heading: "Removable together: {report.removable_together.join(", ")}" })
   }
 
-  expect sections_of(report.describe(state => "s{state}", examples)) == expected
+  expected
 }
 
 test "the page has each finding under its own heading, and nothing else" (drawn: Drawn) {
   for examples in [0, 1, 3, 999] { expect_true_page(drawn.search(), examples) }
+}
+
+test "the page marks excused kinds, and puts their examples last" (drawn: Drawn) {
+  for examples in [0, 1, 3, 999] { expect_true_excused_pages(drawn.search(), examples) }
+}
+
+test "the page is true of larger searches that have excused kinds" (larger: Larger) {
+  expect_true_excused_pages(larger.search(), 3)
 }
 
 // This goes by the page and the search alone, and not by the report's fields.
@@ -176,6 +205,7 @@ fn expect_safe_advice(search: Search) {
   reaches = search.reach((_, _) => true)
   if reaches.any(row => row.has(false)) or search.has_stray_move() {
     expect page.starts_with("Faults found")
+    expect "{search.report().excusing(search.kinds())}".starts_with("Faults found")
   }
 
   for kind in kinds_after(page, "Each unnecessary by itself: ") {
