@@ -72,6 +72,57 @@ An unnecessary kind may still speed a search up or lead out of traps, and removi
 
 **The cause of a fault may be another kind.** In both audits each kind is judged by its own moves. If "add" and "drop" undo each other, and a third kind upsets the same two states, all three are called faulty. A kind can also upset others and not be named, just by taking a share of one state's proposals.
 
+## Excusing a kind
+Some moves are faulty on purpose. This optimizer's restart has no way back, and claims no change, since the search works the cost out afresh after it. Give its name to the report's `excusing`.
+
+```stet
+import local/moveaudit { Move, audit }
+
+// Five states in a ring, where the cost is the distance from state 0.
+fn cost(x: Int) -> Int { min(x, 5 - x) }
+
+fn step(from: Int, to: Int) -> Move<Int> {
+  Move { kind: "step", to, cost_change: cost(to) - cost(from) }
+}
+
+fn moves(x: Int) -> List<Move<Int>> {
+  [step(x, (x + 1) % 5), step(x, (x + 4) % 5), Move { kind: "restart", to: 0, cost_change: 0 }]
+}
+
+fn main() -> u8 {
+  judged = audit([0, 1, 2, 3, 4], cost, moves).excusing(["restart"])
+  Console.print(judged.describe(x => "{x}", examples: 1))
+  if judged.is_clean() { 0 } else { 1 }
+}
+```
+```
+No unexcused faults in 5 states. The best cost is 0.
+Move kinds (2)
+  step: ok, 10 moves
+  restart: excused, 5 moves, 4 wrong costs, 2 missing reversals, 4 uneven pairs
+Wrong costs (4)
+  restart: 1 -> 0 claims 0, but is -1
+  and 3 more
+Missing reversals (2)
+  restart: 2 -> 0
+  and 1 more
+Uneven proposals (4)
+  1 -> 0 has chance 2/3, and back has 1/3
+  and 3 more
+Biased states (5)
+  0 gains 133.3% of an even share in one step
+  and 4 more
+Each unnecessary by itself: restart
+Removable together: restart
+```
+`excusing` returns an `ExcusedReport`, which has its own `is_clean()`, `faulty_kinds()`, `describe` and text. Its field `report` is the audit just as it was, with every finding and count, as in `judged.report.traps`. Nothing in that field is excused, so ask `judged` itself for the verdict.
+- An excused kind is never called faulty, and its wrong costs and missing reversals don't count against the verdict. An uneven pair still counts if a kind that isn't excused is blamed for it.
+- **A stray move or a state that can't be reached always counts,** whatever is excused. If your search turns down an invalid restart, list that as a move to the same state.
+- An excused kind's moves are still proposed, so they can make another kind uneven. That's why the restart above is listed for state 0 too: without it, that state's steps would be likelier than the steps back.
+- Names match exactly. One that's repeated, or that no move has, does no harm.
+
+A sampler's kinds can't be excused.
+
 ## Auditing a sampler
 A sampler proposes a move by weight, and then accepts it or stays put. This one aims at the shares 4/7, 2/7 and 1/7 by the Metropolis rule, and forgets that the ends of its line have only one move.
 
@@ -117,7 +168,7 @@ Long-run shares (3)
   0 has 0.444444444, and its target is 0.571428571
   2 has 0.111111111, and its target is 0.142857143
 ```
-To mend it, give the moves of each pair, both ways, their Hastings acceptances in place of their own.
+To mend it, give the moves of each pair, both ways, their Hastings acceptances in place of their own. **A reported Hastings acceptance can be too large to give back,** since it's a fraction of any size, and both parts of an `Acceptance` are Ints. `to_int()` on its `numerator` or `denominator` is then none.
 
 Besides what `audit` takes, you supply:
 - **A target weight** for each state, which is an Int of at least 1. Its target share is its weight over the total.
@@ -181,10 +232,11 @@ If your project runs `stet prove`, it proves some of this package's claims again
 
 ### What's only tested
 - Biased states, each kind's counts, `faulty_kinds()` and the order of kinds are compared with slow and plain versions, as the proved findings are too. The generated searches have up to 90 states, whose values aren't their positions.
+- Excusing is tried on those searches with no kind, every kind, each kind and all but each. The verdict, `faulty_kinds()` and the text are compared with plain versions.
 - The printed report is compared line by line with the report's fields on those searches, and its headline and its advice on removal are tried against the search itself. Kinds with awkward names are read back from it.
 - The wording of a `Problem`, that each of your functions is called once for each state, and which of two stand-ins is kept are tested on examples.
 - The advice above on weighing two kinds is compared with the chances that it should give.
 - For a sampler, refusals are tested on examples. Stray moves, each kind's counts, `faulty_kinds()`, that fractions are in lowest terms and the text are compared with plain versions on generated samplers, as the proved findings are too. Those that are called clean are run for 2^400 steps from every start, and have to reach the target.
 - Long-run shares and the distance are worked out in floating point, by a method that never subtracts to find a share, and with exponents that don't run out. They're compared with exact solutions on up to 18 states, and with known answers on up to 2,048.
 - The advice on temperatures, and on using the Hastings acceptances, is followed and audited.
-- Scripts audit searches of up to 2.3 million moves and samplers of up to 4.2 million, check on nearly thirty shapes that the work grows little faster than the moves, and import the package into a new project, where they run both examples above.
+- Scripts audit searches of up to 2.3 million moves and samplers of up to 4.2 million, check on nearly thirty shapes that the work grows little faster than the moves, and import the package into a new project, where they run the three examples above.

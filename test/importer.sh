@@ -43,7 +43,9 @@ fn moves(board: Board) -> List<Move<Board>> {
 
 fn main() {
   boards: List<Board> = [Board { name: "a", lit: [false] }, Board { name: "a", lit: [true] }]
-  Console.print(audit(boards, cost, moves).describe(board => "{board.lit}"))
+  report = audit(boards, cost, moves)
+  Console.print(report.describe(board => "{board.lit}"))
+  if not report.excusing(["flip"]).is_clean() { panic("excusing made it faulty") }
 }
 END
 
@@ -79,14 +81,15 @@ END
 stet run src/main.stet | grep -Fx 'No faults in 2 states. The best cost is 0.'
 stet prove
 
-# Each of the README's examples finds a fault, and prints just what's shown under it.
+# Each of the README's examples prints just what's shown under it. All find a fault, but for the one
+# that excuses it.
 block() { awk -v wanted="$1" '/^```/ { fences++; next } fences == 2 * wanted - 1' "$package/README.md"; }
 
-for example in 1 3; do
+for example in 1 3 5; do
   block $example > src/main.stet
   block $((example + 1)) > expected.txt
   status=0
   stet run src/main.stet > printed.txt || status=$?
   diff expected.txt printed.txt
-  test $status = 1
+  if [ $example = 3 ]; then test $status = 0; else test $status = 1; fi
 done

@@ -12,6 +12,7 @@ fn main() {
   scale = if is_larger { 10 } else { 1 }
   timed("tours", () => round_trips(if is_larger { 10 } else { 9 }))
   timed("one-way line", () => one_way_line(100_000 * scale))
+  timed("restarts", () => excused_restarts(300_000 * scale))
   timed("star", () => star(10_000 * scale))
   timed("all pairs", () => all_pairs(if is_larger { 2000 } else { 600 }))
 }
@@ -37,6 +38,21 @@ fn one_way_line(count: Size) -> Bool {
   })
 
   report.unnecessary_kinds == ["leap"] and report.dead_ends.size == 1
+}
+
+// A ring where every restart has a wrong cost, and so has the very last step.
+fn excused_restarts(count: Size) -> Bool {
+  last = count - 1
+  judged = audit_numbers(count, from => {
+    [
+      Move { ..move("restart", 0), cost_change: 1 },
+      move("step", (from + last) % count),
+      Move { ..move("step", (from + 1) % count), cost_change: if from == last { 7 } else { 0 } },
+    ]
+  }).excusing(["restart"])
+
+  judged.faulty_kinds() == ["step"]
+    and "{judged}".contains("Wrong costs ({(count + 1).with_commas()})\n  step: {last} -> 0 ")
 }
 
 // One state has a move to every other, and its bias is a sum with that many denominators.

@@ -93,3 +93,19 @@ test "a sampler that's given its Hastings acceptances balances" (drawn: Drawn, o
   report = sampler.report()
   expect report.unbalanced_pairs.is_empty() and report.keeps_target
 }
+
+test "a Hastings acceptance can be too large to give back" {
+  most = Int.max_value()
+  report = audit_sampler(
+    [0, 1],
+    _ => 0,
+    state => if state == 0 { most } else { 1 },
+    state => {
+      flip = SamplerMove { kind: "flip", to: 1 - state, cost_change: 0 }
+      [flip, SamplerMove { kind: "stay", to: state, cost_change: 0, weight: state }]
+    },
+  )
+
+  hastings = report.unbalanced_pairs[0].forward_hastings
+  expect "{hastings}" == "1/18446744073709551614" and as_acceptance(hastings) is none
+}
