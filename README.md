@@ -215,6 +215,8 @@ These hold whenever `audit` returns or fails. A move of weight 0 doesn't count a
 - **Removal.** A kind is called unnecessary exactly when removing it leaves every state able to reach all that it could before. Removing all that are removable together loses no route either, and removing one more would.
 - **Verdicts.** `is_connected()` is true exactly when every state reaches every other. `is_clean()` is true exactly when that's so and there's no wrong cost, stray move, missing reversal or uneven pair.
 - None of those findings is listed twice.
+- **Blame.** A kind is called faulty exactly when it has a wrong cost, a stray move or a missing reversal, or its own moves are likelier one way than the other across an uneven pair.
+- **Excusing.** It changes no finding or count. A kind that you name is never in `faulty_kinds()`, and any other is there exactly when it was before. The audit is then clean exactly when every state reaches every other, no move strays, and every faulty kind is one that you named.
 
 These hold whenever `audit_sampler` returns, of the moves, acceptances and target weights that it recorded. Recording them is only tested.
 - **Unbalanced pairs.** Two states are listed, once, exactly when their flows differ, from the side with the larger. Both flows and both Hastings acceptances have the right values, however large the numbers. That reducing a fraction keeps its value is checked on every call.
@@ -231,9 +233,8 @@ These hold whenever `audit_sampler` returns, of the moves, acceptances and targe
 If your project runs `stet prove`, it proves some of this package's claims again, which takes up to half a minute the first time.
 
 ### What's only tested
-- Biased states, each kind's counts, `faulty_kinds()` and the order of kinds are compared with slow and plain versions, as the proved findings are too. The generated searches have up to 90 states, whose values aren't their positions.
-- Excusing is tried on those searches with no kind, every kind, each kind and all but each. The verdict, `faulty_kinds()` and the text are compared with plain versions.
-- The printed report is compared line by line with the report's fields on those searches, and its headline and its advice on removal are tried against the search itself. Kinds with awkward names are read back from it.
+- Biased states, each kind's counts and the order of kinds are compared with slow and plain versions, as the proved findings are too. The generated searches have up to 90 states, whose values aren't their positions.
+- The printed report is compared line by line with the report's fields on those searches, and its headline and its advice on removal are tried against the search itself. It's compared again with no kind excused, every kind, each kind and all but each. Kinds with awkward names are read back from it.
 - The wording of a `Problem`, that each of your functions is called once for each state, and which of two stand-ins is kept are tested on examples.
 - The advice above on weighing two kinds is compared with the chances that it should give.
 - For a sampler, refusals are tested on examples. Stray moves, each kind's counts, `faulty_kinds()`, that fractions are in lowest terms and the text are compared with plain versions on generated samplers, as the proved findings are too. Those that are called clean are run for 2^400 steps from every start, and have to reach the target.

@@ -112,13 +112,15 @@ pub fn audit<State: Key + Copy + Owned, E>(
   (islands, unreachable, dead_ends) = landscape.separate_groups(graph)
   traps = landscape.traps(graph)
   unnecessary = removal.unnecessary_kinds(graph)
+  summaries = kinds.summaries(graph, chances, wrong_costs, stray_moves, missing_reversals)
+  proof harm.counts_show_faults(graph, summaries, wrong_costs, stray_moves, missing_reversals)
   proof harm.no_findings(graph, wrong_costs, missing_reversals, uneven_pairs)
   proof harm.one_island_without_dead_ends(graph, islands, dead_ends)
   proof harm.traps_can_be_trusted(graph, traps)
   Report {
     states,
     best_cost: landscape.best_cost(graph),
-    kinds: kinds.summaries(graph, chances, wrong_costs, stray_moves, missing_reversals),
+    kinds: summaries,
     wrong_costs,
     stray_moves,
     missing_reversals,
@@ -212,6 +214,7 @@ spec fn can_be_trusted<State>(graph: move_graph.MoveGraph, found: Report<State>)
   has_no_fault = found.stray_moves.is_empty() and harm.has_sound_moves(graph)
   found.is_connected() == harm.is_connected(graph)
     and found.is_clean() == (has_no_fault and harm.is_connected(graph))
+    and harm.blames_rightly(graph, found.kinds, found.stray_moves)
     and (every trap in found.traps { harm.is_real_trap(graph, trap) })
     and harm.misses_no_trap(graph, found.traps)
 }

@@ -46,7 +46,7 @@ spec fn is_listed(found: [WrongCost], from: Int, index: Int) -> Bool {
 }
 
 // Whether a search that trusted this move would then be wrong about its cost.
-spec fn is_wrong(graph: MoveGraph, from: Int, index: Int) -> Bool {
+pub spec fn is_wrong(graph: MoveGraph, from: Int, index: Int) -> Bool {
   graph.edge(from, index) is some(edge)
     and edge.to is some(to)
     and to < graph.nodes.size

@@ -8,6 +8,9 @@ pub data ExcusedReport<State> { report: Report<State>, excused: Set<Text> }
 
 // Excuses the kinds that have exactly these names. A name that no move has does no harm.
 pub fn Report.excusing(take self, names: [Str]) -> ExcusedReport<State> {
+  claim identical(result.report, old self)
+  claim every kind in (old self).kinds { result.excused.has(kind.name) == names.has(kind.name) }
+
   named = Set.of(names)
   excused = Set.of(@kinds.map(kind => kind.name).filter(name => named.has(name)))
   ExcusedReport { report: self, excused }
@@ -15,6 +18,12 @@ pub fn Report.excusing(take self, names: [Str]) -> ExcusedReport<State> {
 
 // The kinds that have a fault, and aren't excused.
 pub fn ExcusedReport.faulty_kinds(self) -> List<Text> {
+  claim every name: Text {
+    result.has(name)
+      == (not @excused.has(name)
+        and @report.kinds.any(kind => kind.name == name and kind.is_faulty()))
+  }
+
   @report.faulty_kinds().filter(name => not @excused.has(name))
 }
 

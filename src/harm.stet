@@ -3,16 +3,20 @@
 
 part harm_proof
 
-import ./costs { WrongCost, lists_wrong_costs }
+import ./costs { WrongCost, is_wrong, lists_wrong_costs }
+import ./kinds { KindSummary, are_summaries, is_blamed }
 import ./landscape {
   Group, costs_never_rise, is_best_cost, is_listed, lists_dead_ends, lists_islands, lists_traps,
   has_state,
 }
-import ./move_graph { MoveGraph }
-import ./proposals { MissingReversal, UnevenPair, lists_missing_reversals, lists_uneven_pairs }
+import ./move_graph { MoveGraph, StrayMove, has_repeat }
+import ./proposals {
+  MissingReversal, UnevenPair, is_one_way, lists_missing_reversals, lists_uneven_pairs,
+}
 import ./reach {
   Way, are_mutual, can_enter, can_leave, can_reach, has_step, reaches_by_move, stays_among,
 }
+import ./report { Report }
 
 pub spec fn is_connected(graph: MoveGraph) -> Bool {
   every start in 0..graph.nodes.size {
@@ -28,6 +32,63 @@ pub spec fn has_sound_moves(graph: MoveGraph) -> Bool {
   lists_wrong_costs(graph, [])
     and lists_missing_reversals(graph, [])
     and lists_uneven_pairs(graph, [])
+}
+
+// Whether a kind has a wrong cost, a missing reversal or a part in an uneven pair.
+pub spec fn is_unsound(graph: MoveGraph, kind: Int) -> Bool {
+  has_wrong_cost(graph, kind) or has_one_way_move(graph, kind) or is_blamed(graph, kind)
+}
+
+spec fn has_wrong_cost(graph: MoveGraph, kind: Int) -> Bool {
+  any from, node in graph.nodes {
+    any index, edge in node.edges { edge.kind == kind and is_wrong(graph, from, index) }
+  }
+}
+
+spec fn has_one_way_move(graph: MoveGraph, kind: Int) -> Bool {
+  any from, node in graph.nodes {
+    any index, edge in node.edges { edge.kind == kind and is_one_way(graph, from, index) }
+  }
+}
+
+// Whether `kinds` has every kind, and calls just those faulty that are unsound or stray.
+pub spec fn blames_rightly<State>(
+  graph: MoveGraph,
+  kinds: [KindSummary],
+  strays: [StrayMove<State>],
+) -> Bool {
+  kinds.size == graph.kinds.size and every at, kind in kinds {
+    kind.name == graph.kinds[at]
+      and kind.is_faulty() == (is_unsound(graph, at) or strays.any(move => move.kind == kind.name))
+  }
+}
+
+// What excusing does to a report. `audit` claims all that this requires.
+pub proof fn excuses_only_what_is_named(graph: MoveGraph, found: Report<Int>, names: [Str]) {
+  require blames_rightly(graph, found.kinds, found.stray_moves),
+    found.is_connected() == is_connected(graph)
+
+  // It changes no finding or count.
+  claim identical(found.excusing(names).report, found)
+
+  // With nothing excused, just the kinds that are unsound or stray are called faulty.
+  claim every name: Text {
+    found.faulty_kinds().has(name) == any at, kind in graph.kinds {
+      kind == name and (is_unsound(graph, at) or found.stray_moves.any(move => move.kind == name))
+    }
+  }
+
+  // A kind that's named is never called faulty, and any other is exactly if it was before.
+  claim every name: Text {
+    found.excusing(names).faulty_kinds().has(name)
+      == (found.faulty_kinds().has(name) and not names.has(name))
+  }
+
+  // No other kind's fault is hidden, and nor is a stray move or a state that's cut off.
+  claim found.excusing(names).is_clean()
+    == (found.stray_moves.is_empty()
+      and is_connected(graph)
+      and every at, kind in graph.kinds { names.has(kind) or not is_unsound(graph, at) })
 }
 
 // Whether a trap's states all have its cost, which isn't the best, and every move out goes uphill.

@@ -14,6 +14,28 @@ pub proof fn no_findings(
   claim has_sound_moves(graph) == (wrong.size == 0 and missing.size == 0 and uneven.size == 0)
 }
 
+pub proof fn counts_show_faults<State>(
+  graph: MoveGraph,
+  kinds: [KindSummary],
+  wrong: [WrongCost],
+  strays: [StrayMove<State>],
+  missing: [MissingReversal],
+) {
+  require not has_repeat(graph.kinds),
+    lists_wrong_costs(graph, wrong),
+    lists_missing_reversals(graph, missing),
+    are_summaries(graph, kinds, wrong, strays, missing)
+  claim blames_rightly(graph, kinds, strays)
+
+  prove every at, name in graph.kinds {
+    wrong.any(move => move.kind == name) == has_wrong_cost(graph, at)
+  }
+
+  prove every at, name in graph.kinds {
+    missing.any(move => move.kind == name) == has_one_way_move(graph, at)
+  }
+}
+
 pub proof fn traps_can_be_trusted(graph: MoveGraph, traps: [Group]) {
   require lists_traps(graph, traps)
   claim every trap in traps { is_real_trap(graph, trap) }

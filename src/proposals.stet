@@ -169,7 +169,7 @@ spec fn has_move(found: [MissingReversal], from: Int, index: Int) -> Bool {
   any move in found { move.from == from and move.index == index }
 }
 
-spec fn is_one_way(graph: MoveGraph, from: Int, index: Int) -> Bool {
+pub spec fn is_one_way(graph: MoveGraph, from: Int, index: Int) -> Bool {
   graph.edge(from, index) is some(edge)
     and edge.to is some(to)
     and to < graph.nodes.size
@@ -198,7 +198,7 @@ spec fn has_pair(found: [UnevenPair], from: Int, to: Int) -> Bool {
   any pair in found { pair.from == from and pair.to == to }
 }
 
-spec fn is_uneven(graph: MoveGraph, from: Int, to: Int) -> Bool {
+pub spec fn is_uneven(graph: MoveGraph, from: Int, to: Int) -> Bool {
   0 <= from < graph.nodes.size
     and 0 <= to < graph.nodes.size
     and weight_among(graph.nodes[from].edges, to) * out_of(graph.nodes[to])
@@ -231,7 +231,7 @@ proof fn finds_the_way_back(graph: MoveGraph, proposals: [Proposal], from: Size,
     == (graph.nodes[from].edges[index].to is some(to) and not proposals[to].weights.has(from))
 }
 
-proof fn compares_chances(graph: MoveGraph, proposals: [Proposal], from: Size, to: Size) {
+pub proof fn compares_chances(graph: MoveGraph, proposals: [Proposal], from: Size, to: Size) {
   require are_proposals_of(graph, proposals), from < proposals.size
   claim if to < proposals.size {
     is_likelier(proposals, from, to) == is_uneven(graph, from, to)
