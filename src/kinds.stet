@@ -137,7 +137,6 @@ fn surpluses(graph: MoveGraph, proposals: [Proposal]) -> Map<(Size, Size, Size),
           and is_likelier(proposals, to, from) == is_uneven(graph, to, from)
       } by {
         compares_chances(graph, proposals, from, to)
-        compares_chances(graph, proposals, to, from)
       }
 
       share = i128(edge.weight) * proposals[to].total
