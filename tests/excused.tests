@@ -1,4 +1,4 @@
-import moveaudit { Fraction, Move, UnevenPair }
+import moveaudit { Fraction, KindSummary, Move, Report, UnevenPair }
 import ./searches { Search }
 
 // Five states in a ring. Each can step either way, or restart at state 0 and claim no change.
@@ -154,4 +154,28 @@ test "a kind is excused by its own name, and not by how the text quotes it" {
   search.moves[0].push(Move { kind: "kick, hard", to: 0, cost_change: 1 })
   expect "{search.report().excusing(["kick, hard"])}".contains(`"kick, hard": excused, 1 move`)
   expect not search.report().excusing([`"kick, hard"`]).is_clean()
+}
+
+// Neither pattern would build if its type gained a field.
+test "a program that excuses nothing can still list every field of a report and of a kind" {
+  Report {
+    states: _,
+    best_cost: _,
+    kinds,
+    wrong_costs: _,
+    stray_moves: _,
+    missing_reversals: _,
+    uneven_pairs: _,
+    biased_states: _,
+    islands: _,
+    unreachable: _,
+    dead_ends: _,
+    traps: _,
+    unnecessary_kinds: _,
+    removable_together: _,
+  } = ring_with_restarts().report()
+
+  KindSummary { name, moves, wrong_costs, stray_moves, missing_reversals, uneven_pairs } = kinds[1]
+  expect name == "restart"
+  expect [moves, wrong_costs, stray_moves, missing_reversals, uneven_pairs] == [5, 4, 0, 2, 4]
 }
