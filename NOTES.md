@@ -36,9 +36,7 @@ Rules 2, 3, 12 and 13 are about `audit` alone. Rule 5 holds whatever is excused.
 - The text puts a kind in quotes, as JSON would, if its name is empty, begins or ends with a space, or has a comma, a colon, a quote or a control character. A state is written just as it's named, even over several lines.
 
 ### Excused kinds
-- No kind is excused unless it's named. Names match exactly, and one that's repeated or that no move has does no harm.
-- An excused kind is never called faulty, and its wrong costs and missing reversals don't count against the verdict. An uneven pair counts only if a kind that isn't excused is blamed for it.
-- Its moves are still proposed, and still serve as reversals, links, detours and exits.
+- An excused kind's moves still serve as reversals, links, detours and exits.
 - The text marks an excused kind "excused" if it has faults, and "ok" if it has none. If one is marked "excused" and the audit is clean, the headline begins "No unexcused faults".
 - Where examples name their kind, those of excused kinds come last under their heading, before the number of examples is applied. The order is otherwise the report's.
 
