@@ -204,7 +204,7 @@ In both audits, finding unnecessary kinds can take much longer in two cases:
 - **One-way moves whose detours are long.** The time is then quadratic. A one-way line with leaps of half its length takes under a second for 100,000 states, and 45 seconds for a million.
 
 ## What's proved
-These hold whenever `audit` returns or fails. A move of weight 0 doesn't count as a move in any of them.
+These hold whenever `audit` returns or fails. A move of weight 0 doesn't count as a move in any of them. A stray move takes its share of the proposals, but is no link, detour or exit from a trap.
 - **Input.** It's accepted exactly when it's valid and your functions don't fail. A `Problem` is one that the input really has, at the state that it names.
 - **Wrong costs.** A move between valid states is listed exactly when its claimed change is wrong, and the listed numbers are right.
 - **Stray moves.** A move is listed exactly when it leads outside your states, with its own kind and destination.
@@ -216,18 +216,19 @@ These hold whenever `audit` returns or fails. A move of weight 0 doesn't count a
 - **Verdicts.** `is_connected()` is true exactly when every state reaches every other. `is_clean()` is true exactly when that's so and there's no wrong cost, stray move, missing reversal or uneven pair.
 - None of those findings is listed twice.
 - **Blame.** A kind is called faulty exactly when it has a wrong cost, a stray move or a missing reversal, or its own moves are likelier one way than the other across an uneven pair.
-- **Excusing.** It changes no finding or count. A kind that you name is never in `faulty_kinds()`, and any other is there exactly when it was before. The audit is then clean exactly when every state reaches every other, no move strays, and every faulty kind is one that you named.
+- **Excusing.** It changes no finding or count. It takes the kinds that you name out of `faulty_kinds()`, and leaves the rest. The audit is then clean exactly when no faulty kind is left, no move strays, and every state reaches every other, even if only by excused moves.
 
-These hold whenever `audit_sampler` returns, of the moves, acceptances and target weights that it recorded. Recording them is only tested.
-- **Unbalanced pairs.** Two states are listed, once, exactly when their flows differ, from the side with the larger. Both flows and both Hastings acceptances have the right values, however large the numbers. That reducing a fraction keeps its value is checked on every call.
+`audit_sampler` first records your costs, target weights, moves and acceptances, and lists the stray moves. That step is only tested, and so is which input it refuses. Whenever it returns, these hold of what it recorded.
+- **Unbalanced pairs.** Two states are listed exactly when their flows differ. They're listed once, with the larger flow first. Both flows and both Hastings acceptances have the right values, however large the numbers. That reducing a fraction keeps its value is checked on every call.
 - **The target.** `keeps_target` is true exactly when the flow into every state equals the flow out.
 - **The period.** There's one exactly when every state reaches every other, and it's the greatest common divisor of the lengths of all round trips.
 - **The verdict.** `is_clean()` is true exactly when no wrong cost or stray move is listed, every state reaches every other, the target is kept and the period is 1. That such a sampler tends to its target from any start is the convergence theorem for Markov chains, which isn't proved here.
 - **Wrong costs, groups, traps and removal** are as above, where a move that's never accepted has its cost checked, and leads nowhere.
 
 ### Where the proofs stop
-- All of that is proved for states that are Ints, with any cost and move functions that have no effects. For other states or functions, what's found in the move graph is still proved. But it's then only tested that the graph holds just what your functions return, and that input and stray moves are judged rightly.
-- It isn't proved that either audit ends, or that it never panics. Indexes and sums that aren't proved safe are checked at run time, and so is that the graph's moves lead to states and kinds that it has.
+- The rules above are proved if your states are Ints, and your functions don't log, draw random numbers or have any other effect.
+- Other states and functions go through the same code. Given the moves that were recorded, these are still proved: wrong costs, missing reversals, uneven and unbalanced pairs, groups, traps, removal, the target and the period. The rest is then only tested: checking and recording your input, stray moves, blame, excusing and the verdicts.
+- It isn't proved that either audit ends, or that it never panics. Indexes and sums that aren't proved safe are checked at run time, and so is that each recorded move has a known kind and, unless it leads nowhere, a known state.
 - The claims of Stet's own std, big and graph packages are assumed.
 
 If your project runs `stet prove`, it proves some of this package's claims again, which takes up to half a minute the first time.
