@@ -125,6 +125,58 @@ test "the text says when there were too many states to work out the shares" {
   )
 }
 
+const removal_warning =
+  "Removing a kind can spoil the target or the period, so audit again without it."
+
+fn flips(has_stay: Bool) -> Sampler {
+  var sampler = Sampler([1, 1])
+  for from in 0..2 {
+    sampler.add("flip", from, 1 - from)
+    if has_stay { sampler.add("stay", from, from) }
+  }
+
+  sampler
+}
+
+test "the text warns of removing a kind that the period needs" {
+  report = flips(has_stay: true).report()
+  expect report.is_clean()
+  expect "{report}".ends_with("""
+    Each unnecessary by itself: stay
+    Removable together: stay
+    Removing a kind can spoil the target or the period, so audit again without it.
+    """)
+
+  without = flips(has_stay: false).report()
+  expect without.period == 2 and without.unnecessary_kinds.is_empty()
+  for words in ["Each unnecessary", "Removable together", removal_warning] {
+    expect not "{without}".contains(words)
+  }
+
+  expect "{flips(has_stay: true).search.report()}".ends_with("\nRemovable together: stay")
+}
+
+fn line_of_three(has_rests: Bool) -> Sampler {
+  var sampler = Sampler([1, 1, 1])
+  for (from, to) in [(0, 1), (1, 0), (1, 2), (2, 1)] { sampler.add("step", from, to) }
+  if has_rests {
+    for end in [0, 2] { sampler.add("rest", end, end) }
+  }
+
+  sampler
+}
+
+test "the text warns of removing a kind that the target needs" {
+  report = line_of_three(has_rests: true).report()
+  expect report.is_clean()
+  expect "{report}".ends_with("\nRemovable together: rest\n{removal_warning}")
+
+  without = line_of_three(has_rests: false).report()
+  :found(visits) = without.long_run else panic("it's connected")
+  expect not without.keeps_target
+  expect visits.shares.map(share => share.to_float()) == [0.25, 0.5, 0.25]
+}
+
 // The lines under the heading that begins with `title`.
 fn lines_under(page: Str, title: Str) -> List<Text> {
   lines = page.lines()
