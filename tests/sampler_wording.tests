@@ -204,6 +204,11 @@ fn expect_true_page(sampler: Sampler) {
       == plain.lines().filter(line => line.starts_with(label))
   }
 
+  // Advice on removal only goes by routes, so it's never given without the warning.
+  has_advice = not report.unnecessary_kinds.is_empty()
+  expect page.ends_with("\n{removal_warning}") == has_advice
+  expect page.count(removal_warning) == Int(has_advice) and not plain.contains(removal_warning)
+
   var last_gap = 1.0, seen = Set<Int>()
   for line in lines_under(page, "Long-run shares") {
     :found(visits) = report.long_run else panic("only shares that were found are printed")
