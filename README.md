@@ -189,6 +189,8 @@ A `Share` prints readably however tiny it is, as in 2.28850e-954, and `to_float(
 
 `is_clean()` asks for no wrong cost or stray move, that every state reaches every other, that the target is kept and that the period is 1. The chance of being in each state then tends to its target share, from any start, though it may take very long. Unbalanced pairs can cancel out, as on a one-way ring, so a kind is only blamed for one if the target isn't kept.
 
+**Removing a kind can spoil the target or the period, so audit again without it.** `unnecessary_kinds` and `removable_together` only go by which states can be reached. A kind that stays put is always among the unnecessary ones, though it may be all that makes the period 1, or that evens out the other moves' chances. A text that names removable kinds ends with that warning.
+
 ### Giving a temperature in whole weights
 At a temperature T, a state's share is in proportion to exp(-cost / T). Say that your costs run from `best` to `worst`.
 - **Exactly.** Pick whole numbers `a < b`, so that each unit of cost multiplies a share by a/b. That's T = 1 / ln(b/a), so 1/2 is about 1.44, and 9/10 about 9.49. Give a state the weight `a.pow(cost - best) * b.pow(worst - cost)`, and accept a rise of `d` with `Acceptance(a.pow(d), b.pow(d))`. The weights have to fit in an Int, so the costs can span 62 with 1/2, but only 18 with 9/10.

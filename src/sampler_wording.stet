@@ -24,6 +24,12 @@ pub fn SamplerReport.describe(self, name: fn(State) -> Text, examples: Size = 3)
 
   page.groups(@islands, @unreachable, @dead_ends, @traps, names)
   page.removal(@unnecessary_kinds, @removable_together)
+  if not @removable_together.is_empty() {
+    page.lines.push(
+      "Removing a kind can spoil the target or the period, so audit again without it."
+    )
+  }
+
   page.lines.join("\n")
 }
 
