@@ -1,8 +1,10 @@
 // Follows the README's advice for samplers.
 
 import moveaudit { Acceptance, BigFraction, SamplerMove, SamplerReport, audit_sampler }
-import ./samplers { Odds }
+import ./samplers { Odds, Sampler }
 import ./searches { Drawn }
+
+const readme: [u8] = embed "../README.md"
 
 // A sampler that proposes each state evenly. A state is its own cost.
 fn audit_costs(
@@ -68,6 +70,34 @@ test "acceptances that are rounded by themselves miss the target" {
 
   expect not report.keeps_target
   expect report.long_run is :found(visits) and visits.distance < 1e-9
+}
+
+// States in a line, where a step off the end stays put. `accept` is given a step's two costs.
+fn line_of_costs(costs: [Int], temperature: F64, accept: fn(Int, Int) -> (Int, Int)) -> Sampler {
+  best = costs.min() else panic("there's a state")
+  var sampler = Sampler(costs.map(cost => rounded(cost - best, temperature)))
+  sampler.search.costs = costs
+  for from in sampler.states() {
+    for to in [max(from - 1, 0), min(from + 1, costs.size - 1)] {
+      sampler.add("step", from, to, accept: accept(costs[from], costs[to]))
+    }
+  }
+
+  sampler
+}
+
+test "across a high barrier they miss by as much as the README says" {
+  var sampler = line_of_costs([0, 50, 1], 1.0, (from, to) => {
+    (rounded(max(to - from, 0), 1.0), rounded(0, 1.0))
+  })
+
+  expect sampler.targets == [1_000_000_000_000_000_000, 1, 367_879_441_171_442_304]
+  expect sampler.acceptances[2][0] == Acceptance(1, 1_000_000_000_000_000_000)
+  expect "{sampler.report()}".contains("distance from the target is 0.231058579.")
+
+  sampler.acceptances[2][0] = Acceptance(1, sampler.targets[2])
+  expect sampler.report().is_clean()
+  expect readme.contains("a distance of 0.23")
 }
 
 fn as_acceptance(fraction: BigFraction) -> Acceptance? {
