@@ -1,5 +1,7 @@
 // Follows the README's advice for samplers.
 
+import random
+
 import moveaudit { Acceptance, BigFraction, SamplerMove, SamplerReport, audit_sampler }
 import ./samplers { Odds, Sampler }
 import ./searches { Drawn }
@@ -72,14 +74,16 @@ test "acceptances that are rounded by themselves miss the target" {
   expect report.long_run is :found(visits) and visits.distance < 1e-9
 }
 
-// States in a line, where a step off the end stays put. `accept` is given a step's two costs.
-fn line_of_costs(costs: [Int], temperature: F64, accept: fn(Int, Int) -> (Int, Int)) -> Sampler {
+// States in a line, where a step off the end stays put. The weights are rounded from exp(), and so
+// is each acceptance, by itself.
+fn rounded_line(costs: [Int], temperature: F64) -> Sampler {
   best = costs.min() else panic("there's a state")
   var sampler = Sampler(costs.map(cost => rounded(cost - best, temperature)))
   sampler.search.costs = costs
   for from in sampler.states() {
     for to in [max(from - 1, 0), min(from + 1, costs.size - 1)] {
-      sampler.add("step", from, to, accept: accept(costs[from], costs[to]))
+      rise = max(costs[to] - costs[from], 0)
+      sampler.add("step", from, to, accept: (rounded(rise, temperature), rounded(0, temperature)))
     }
   }
 
@@ -87,10 +91,7 @@ fn line_of_costs(costs: [Int], temperature: F64, accept: fn(Int, Int) -> (Int, I
 }
 
 test "across a high barrier they miss by as much as the README says" {
-  var sampler = line_of_costs([0, 50, 1], 1.0, (from, to) => {
-    (rounded(max(to - from, 0), 1.0), rounded(0, 1.0))
-  })
-
+  var sampler = rounded_line([0, 50, 1], 1.0)
   expect sampler.targets == [1_000_000_000_000_000_000, 1, 367_879_441_171_442_304]
   expect sampler.acceptances[2][0] == Acceptance(1, 1_000_000_000_000_000_000)
   expect "{sampler.report()}".contains("distance from the target is 0.231058579.")
@@ -98,6 +99,27 @@ test "across a high barrier they miss by as much as the README says" {
   sampler.acceptances[2][0] = Acceptance(1, sampler.targets[2])
   expect sampler.report().is_clean()
   expect readme.contains("a distance of 0.23")
+}
+
+test "whatever the barriers, the distance is real, and acceptances from the weights mend it" (
+  seed: u64,
+) {
+  var rng = random.new(seed)
+  var sampler = rounded_line(List.filled_by(rng.between(2, 6), _ => rng.below(70)), 1.0)
+  var gaps = 0.0
+  for state, share in sampler.exact_shares() {
+    gaps += share.minus(sampler.target_share(state)).to_float().abs()
+  }
+
+  expect sampler.report().long_run is :found(visits) and (visits.distance - gaps / 2.0).abs() < 1e-9
+
+  for from, here in sampler.targets {
+    for index, move in sampler.search.moves[from] {
+      sampler.acceptances[from][index] = Acceptance(min(sampler.targets[move.to], here), here)
+    }
+  }
+
+  expect sampler.report().is_clean()
 }
 
 fn as_acceptance(fraction: BigFraction) -> Acceptance? {

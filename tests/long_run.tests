@@ -1,7 +1,6 @@
 import random
 
 import moveaudit { Visits }
-import ./exact { Exact }
 import ./samplers {
   Loops, Odds, Sampler, drift, ladder, line_of_four, near_twins, refused_flip, turns,
 }
@@ -78,30 +77,6 @@ test "the deepest wells are weighed rightly, in whatever order the states are li
   expect is_near(shares[order[0]].to_float(), 0.25) and is_near(shares[order[59]].to_float(), 0.75)
 }
 
-// Solves for the shares that one step leaves as they are, by exact Gauss-Jordan elimination.
-fn exact_shares(sampler: Sampler) -> List<Exact> {
-  states = sampler.states()
-  chances = sampler.step_chances()
-  var rows = states.map(to => {
-    states.map(from => chances[from][to].minus(Exact(Int(from == to)))) + [Exact(0)]
-  })
-
-  // One of those equations follows from the others, so it gives way to "they add up to 1".
-  rows[0] = List.filled(states.size + 1, Exact(1))
-  for column in states {
-    found = rows[column..].find_where(row => not row[column].is_zero()) else panic("it's solvable")
-    rows.swap(column, column + found)
-    pivot = rows[column].map(cell => cell.over(rows[column][column]))
-    rows = rows.map(row => {
-      List.filled_by(row.size, at => row[at].minus(row[column].times(pivot[at])))
-    })
-
-    rows[column] = pivot
-  }
-
-  rows.map(row => row[states.size])
-}
-
 fn expect_exact_visits(sampler: Sampler) {
   if not sampler.is_connected() {
     expect sampler.report().long_run is :not_connected
@@ -111,7 +86,7 @@ fn expect_exact_visits(sampler: Sampler) {
   // Even a tiny share has to have the digits that are printed.
   visits = visits_of(sampler)
   var gaps = 0.0
-  for state, exact_share in exact_shares(sampler) {
+  for state, exact_share in sampler.exact_shares() {
     (share, target) = (exact_share.to_float(), sampler.target_share(state).to_float())
     expect (visits.shares[state].to_float() - share).abs() <= share * 1e-12
     expect (visits.target_shares[state].to_float() - target).abs() <= target * 1e-12

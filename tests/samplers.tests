@@ -97,6 +97,30 @@ pub fn Sampler.step_chances(self) -> List<List<Exact>> {
   })
 }
 
+// Solves for the shares that one step leaves as they are, by exact Gauss-Jordan elimination.
+pub fn Sampler.exact_shares(self) -> List<Exact> {
+  states = @states()
+  chances = @step_chances()
+  var rows = states.map(to => {
+    states.map(from => chances[from][to].minus(Exact(Int(from == to)))) + [Exact(0)]
+  })
+
+  // One of those equations follows from the others, so it gives way to "they add up to 1".
+  rows[0] = List.filled(states.size + 1, Exact(1))
+  for column in states {
+    found = rows[column..].find_where(row => not row[column].is_zero()) else panic("it's solvable")
+    rows.swap(column, column + found)
+    pivot = rows[column].map(cell => cell.over(rows[column][column]))
+    rows = rows.map(row => {
+      List.filled_by(row.size, at => row[at].minus(row[column].times(pivot[at])))
+    })
+
+    rows[column] = pivot
+  }
+
+  rows.map(row => row[states.size])
+}
+
 pub fn Sampler.is_connected(self) -> Bool {
   @accepted().reach((_, _) => true).all(row => not row.has(false))
 }
