@@ -194,7 +194,7 @@ A `Share` prints readably however tiny it is, as in 2.28850e-954, and `to_float(
 ### Giving a temperature in whole weights
 At a temperature T, a state's share is in proportion to exp(-cost / T). Say that your costs run from `best` to `worst`.
 - **Exactly.** Pick whole numbers `a < b`, so that each unit of cost multiplies a share by a/b. That's T = 1 / ln(b/a), so 1/2 is about 1.44, and 9/10 about 9.49. Give a state the weight `a.pow(cost - best) * b.pow(worst - cost)`, and accept a rise of `d` with `Acceptance(a.pow(d), b.pow(d))`. The weights have to fit in an Int, so the costs can span 62 with 1/2, but only 18 with 9/10.
-- **By rounding,** for any T and any span. Take the whole part of 10^18 × exp(-(cost - best) / T), or 1 if that's 0. All the states that are over about 41 T worse than the best then weigh the same. Work each acceptance out from those whole weights, as the example does. Balance is decided exactly, so one that you round from exp() by itself will usually miss the target, though by a distance that's too small to show.
+- **By rounding,** for any T and any span. Take the whole part of 10^18 × exp(-(cost - best) / T), or 1 if that's 0. All the states that are over about 41 T worse than the best then weigh the same. Work each acceptance out from those whole weights, as the example does. Balance is decided exactly, so one that you round from exp() by itself will usually miss the target. **That miss can be large, and the reported distance is real.** Take a line of three states with costs 0, 50 and 1, where T is 1. If both steps up the barrier are rounded as the weights are, they're accepted with 1/10^18, and the shares miss by a distance of 0.23.
 
 ## Size
 40,320 tours with 2.3 million moves take about 3 seconds and 350 MB, and 362,880 tours with 26 million take about 40 seconds and 3.5 GB. More than 2^30 states or moves cause a panic, where a move that has no route back counts twice.
