@@ -177,6 +177,57 @@ test "the text warns of removing a kind that the target needs" {
   expect visits.shares.map(share => share.to_float()) == [0.25, 0.5, 0.25]
 }
 
+// A ring of four that turns one way, and jumps across. State 0's jump has the acceptance `first`.
+fn turns_and_jumps(first: (Int, Int), turns_first: Bool) -> Sampler {
+  var sampler = Sampler([1, 1, 1, 1])
+  for from in 0..4 {
+    if turns_first { sampler.add("turn", from, (from + 1) % 4) }
+    sampler.add("jump", from, (from + 2) % 4, accept: if from == 0 { first } else { (1, 2) })
+    if not turns_first { sampler.add("turn", from, (from + 1) % 4) }
+  }
+
+  sampler
+}
+
+test "correct one-way moves don't crowd out a wrong acceptance" {
+  turns_first = each(true, false)
+  clean = turns_and_jumps((1, 2), turns_first).report()
+  expect clean.is_clean() and "{clean}".contains("\nUnbalanced pairs that cancel out (4)\n")
+
+  // The report lists both sorts together, in the order of the moves.
+  report = turns_and_jumps((1, 3), turns_first).report()
+  expect report.faulty_kinds().sorted() == ["jump", "turn"]
+  expect report.unbalanced_pairs.map(pair => "{pair.from}-{pair.to}").join(" ")
+    == if turns_first { "0-1 1-2 2-3 2-0 3-0" } else { "0-1 1-2 2-0 2-3 3-0" }
+  expect "{report}".contains("""
+    Unbalanced pairs (1)
+      2 -> 0 has flow 1/16, and back has 1/24. Hastings accepts 1, and 1 back
+    Unbalanced pairs with nothing proposed back (4)
+      0 -> 1 has flow 1/8, and back has 0. Hastings accepts 0, and nothing is proposed back
+      1 -> 2 has flow 1/8, and back has 0. Hastings accepts 0, and nothing is proposed back
+      2 -> 3 has flow 1/8, and back has 0. Hastings accepts 0, and nothing is proposed back
+      and 1 more
+    """)
+}
+
+test "the pairs that a forgotten move upsets don't crowd out its own" {
+  var sampler = Sampler(List.filled(5, 1))
+  for from in 0..5 {
+    for to in 0..5 {
+      if to != from and (from, to) != (0, 4) { sampler.add("jump", from, to) }
+    }
+  }
+
+  expect "{sampler.report()}".contains("""
+    Unbalanced pairs (3)
+      0 -> 1 has flow 1/15, and back has 1/20. Hastings accepts 3/4, and 1 back
+      0 -> 2 has flow 1/15, and back has 1/20. Hastings accepts 3/4, and 1 back
+      0 -> 3 has flow 1/15, and back has 1/20. Hastings accepts 3/4, and 1 back
+    Unbalanced pairs with nothing proposed back (1)
+      4 -> 0 has flow 1/20, and back has 0. Hastings accepts 0, and nothing is proposed back
+    """)
+}
+
 // The lines under the heading that begins with `title`.
 fn lines_under(page: Str, title: Str) -> List<Text> {
   lines = page.lines()
