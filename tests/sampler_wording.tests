@@ -1,3 +1,4 @@
+import moveaudit { SamplerReport, UnbalancedPair }
 import ./larger { Larger }
 import ./samplers {
   Loops, Odds, Sampler, drift, ladder, line_of_four, near_twins, refused_flip, turns,
@@ -236,13 +237,43 @@ fn lines_under(page: Str, title: Str) -> List<Text> {
   lines[first..first + count].map(line => "{line.trim()}")
 }
 
+// The heading that a pair belongs under, going by the sampler's own moves.
+fn heading_of(sampler: Sampler, keeps_target: Bool, pair: UnbalancedPair) -> Str {
+  if keeps_target { return "Unbalanced pairs that cancel out" }
+  is_proposed_back = sampler.search.chance(pair.to, pair.from).0 > 0
+  if is_proposed_back { "Unbalanced pairs" } else { "Unbalanced pairs with nothing proposed back" }
+}
+
+// Each heading counts its own pairs and shows the first few, and no pair is shown anywhere else.
+fn expect_pairs_shown(sampler: Sampler, report: SamplerReport<Int>, examples: Size) {
+  var expected = List<Text>()
+  for sort in ["", " with nothing proposed back", " that cancel out"] {
+    title = "Unbalanced pairs{sort}"
+    steps = report.unbalanced_pairs
+      .filter(pair => heading_of(sampler, report.keeps_target, pair) == title)
+      .map(pair => "  s{report.states[pair.from]} -> s{report.states[pair.to]}")
+    if steps.is_empty() { continue }
+    expected.push("{title} ({steps.size})")
+    expected.extend(steps.first_items(examples))
+    if steps.size > examples { expected.push("  and {steps.size - examples} more") }
+  }
+
+  page = report.describe(state => "s{state}", examples)
+  expect page.lines()
+    .map(line => line.cut_text(" has flow ").0)
+    .join("\n")
+    .contains(expected.join("\n"))
+  expect page.count("\nUnbalanced pairs") == expected.count(line => line.starts_with("Unbalanced"))
+  expect page.count(" has flow ") == expected.count(line => line.contains(" -> "))
+}
+
 fn expect_true_page(sampler: Sampler) {
   report = sampler.report()
   page = report.describe(state => "s{state}", examples: 9999)
   expect page.starts_with("No faults") == report.is_clean()
   expect page.contains("\nFAULT: ") == not report.is_clean()
   expect page.contains("\nThe target is kept.") == report.keeps_target
-  expect lines_under(page, "Unbalanced pairs").size == report.unbalanced_pairs.size
+  for examples in [0, 1, 3, 9999] { expect_pairs_shown(sampler, report, examples) }
 
   // What the two audits have in common is printed alike.
   plain = sampler.accepted().report().describe(state => "s{state}", examples: 9999)
