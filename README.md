@@ -189,7 +189,9 @@ A `Share` prints readably however tiny it is, as in 2.28850e-954, and `to_float(
 
 `is_clean()` asks for no wrong cost or stray move, that every state reaches every other, that the target is kept and that the period is 1. The chance of being in each state then tends to its target share, from any start, though it may take very long. Unbalanced pairs can cancel out, as on a one-way ring, so a kind is only blamed for one if the target isn't kept.
 
-**Removing a kind can spoil the target or the period, so audit again without it.** `unnecessary_kinds` and `removable_together` only go by which states can be reached. A kind that stays put is always among the unnecessary ones, though it may be all that makes the period 1, or that evens out the other moves' chances. A text that names removable kinds ends with that warning.
+**The audit can't tell which pair is the cause.** Once the target isn't kept, correct one-way moves are blamed too. So that neither sort crowds out the other, the text then has "Unbalanced pairs with nothing proposed back" after "Unbalanced pairs", each with its own count and examples. A move that's proposed but never accepted counts as proposed.
+
+**Removing a kind can spoil the target or the period, so audit again without it.** `unnecessary_kinds` and `removable_together` only go by which states can be reached. A kind that only stays put is always among the unnecessary ones, though it may be all that makes the period 1, or that evens out the other moves' chances. A text that names removable kinds ends with that warning.
 
 ### Giving a temperature in whole weights
 At a temperature T, a state's share is in proportion to exp(-cost / T). Say that your costs run from `best` to `worst`.

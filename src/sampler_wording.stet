@@ -14,9 +14,7 @@ pub fn SamplerReport.describe(self, name: fn(State) -> Text, examples: Size = 3)
   page.lines.append(@verdict_lines())
   page.section("Move kinds", @kinds, kind_line, limit: @kinds.size)
   page.bad_moves(@wrong_costs, @stray_moves, names, name)
-
-  title = if @keeps_target { "Unbalanced pairs that cancel out" } else { "Unbalanced pairs" }
-  page.section(title, @unbalanced_pairs, pair => pair_line(pair, names))
+  @add_pairs(edit page, names)
   if @long_run is :found(visits) {
     by_gap = List.filled_by(names.size, state => state).sorted_by(state => -gap_of(visits, state))
     page.section("Long-run shares", by_gap, state => share_line(visits, state, names))
@@ -76,6 +74,26 @@ fn kind_line(kind: SamplerKind) -> Text {
     (kind.stray_moves, "invalid destination"),
     (kind.unbalanced_pairs, "unbalanced pair"),
   ])
+}
+
+// If the target isn't kept, either sort of pair may be the cause, so each has its own examples.
+fn SamplerReport.add_pairs(self, edit page: Page, names: [Text]) {
+  pairs = @unbalanced_pairs
+  if @keeps_target {
+    return page.section("Unbalanced pairs that cancel out", pairs, pair => pair_line(pair, names))
+  }
+
+  var two_way = List<Size>(), one_way = List<Size>()
+  for at, pair in pairs {
+    if pair.reverse_hastings is none { one_way.push(at) } else { two_way.push(at) }
+  }
+
+  page.section("Unbalanced pairs", two_way, at => pair_line(pairs[at], names))
+  page.section(
+    "Unbalanced pairs with nothing proposed back",
+    one_way,
+    at => pair_line(pairs[at], names),
+  )
 }
 
 fn pair_line(pair: UnbalancedPair, names: [Text]) -> Text {
