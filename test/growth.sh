@@ -43,6 +43,8 @@ for layout in cube line; do
   done
 done
 
+check 'through_hub(BITS)' 13
+
 # These have too many states for their shares to be solved for, which is cubic.
 for weights in even by_cost; do
   for hub in no_hub inward outward; do

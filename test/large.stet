@@ -12,6 +12,9 @@ fn main() {
   scale = if is_larger { 10 } else { 1 }
   timed("tours", () => round_trips(if is_larger { 10 } else { 9 }))
   timed("one-way line", () => one_way_line(100_000 * scale))
+  timed("hub", () => skips_over_hub(500_000 * scale, has_every_step: true))
+  timed("hub with a gap", () => skips_over_hub(500_000 * scale, has_every_step: false))
+  timed("ring as a hub", () => skips_over_ring(300_000 * scale))
   timed("restarts", () => excused_restarts(300_000 * scale))
   timed("star", () => star(10_000 * scale))
   timed("all pairs", () => all_pairs(if is_larger { 2000 } else { 600 }))
@@ -38,6 +41,28 @@ fn one_way_line(count: Size) -> Bool {
   })
 
   report.unnecessary_kinds == ["leap"] and report.dead_ends.size == 1
+}
+
+// Each skip has a detour of two steps through state `n`, unless the step to the last is left out.
+fn skips_over_hub(n: Size, has_every_step: Bool) -> Bool {
+  report = audit_numbers(2 * n + 1, from => {
+    if from < n { return [move("step", n), move("skip", n + 1 + from)] }
+    if from > n { return [] }
+    List.filled_by(if has_every_step { n } else { n - 1 }, at => move("step", n + 1 + at))
+  })
+
+  if has_every_step { report.unnecessary_kinds == ["skip"] } else { report.unnecessary_kinds == [] }
+}
+
+// The same, where each detour goes through its own state of a two-way ring.
+fn skips_over_ring(n: Size) -> Bool {
+  report = audit_numbers(3 * n, from => {
+    if from < n { return [move("step", n + from), move("skip", 2 * n + from)] }
+    if from >= 2 * n { return [] }
+    [move("step", n + (from + 1) % n), move("step", n + (from - 1) % n), move("step", n + from)]
+  })
+
+  report.unnecessary_kinds == ["skip"]
 }
 
 // A ring where every restart has a wrong cost, and so has the very last step.

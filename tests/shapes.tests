@@ -107,3 +107,17 @@ fn one_way(bits: Size, layout: Layout, span: Size, is_needed: Bool) -> Int {
 fn steps_up(bits: Size, layout: Layout, state: Int) -> List<Int> {
   neighbors(bits, layout, state).filter(to => to > state)
 }
+
+// Each of the first 2^bits states steps to a hub, which steps to as many more, or skips the hub.
+fn through_hub(bits: Size) -> Int {
+  n = 1 << bits
+  report = audit(List.filled_by(2 * n + 1, state => state), cost, from => {
+    if from < n {
+      return [move("step", from, n), move("skip", from, n + 1 + from)]
+    }
+
+    if from == n { List.filled_by(n, at => move("step", from, n + 1 + at)) } else { [] }
+  })
+
+  report.kinds.sum(kind => kind.moves)
+}
