@@ -21,12 +21,8 @@ fn reached_from(start: Int, steps: [Step]) -> List<Int> {
   reached
 }
 
-// Generated lists are too short to need a second word of goals.
-test "it agrees with a plain search on more than 64 states" (seed: u64) {
-  count = 150
-  var rng = random.new(seed)
-  steps = List.filled_by(190, _ => (rng.below(count), rng.below(count)))
-
+// Returns the trips from a few states that have a route, and those that haven't.
+fn draw_trips(count: Size, steps: [Step], edit rng: random.Rng) -> (List<Step>, List<Step>) {
   var possible = List<Step>(), impossible = List<Step>()
   for _ in 0..6 {
     from = rng.below(count)
@@ -36,12 +32,40 @@ test "it agrees with a plain search on more than 64 states" (seed: u64) {
     }
   }
 
+  (possible, impossible)
+}
+
+// Generated lists are too short to need a second word of goals.
+test "it agrees with a plain search on more than 64 states" (seed: u64) {
+  count = 150
+  var rng = random.new(seed)
+  steps = List.filled_by(190, _ => (rng.below(count), rng.below(count)))
+  (possible, impossible) = draw_trips(count, steps, edit rng)
+
   // Spare states make a pass cost more, so the short searches go further before they give up.
-  rng.shuffle(edit impossible)
   for padded in [count, 20 * count] {
     expect has_routes(padded, steps, possible)
-    for trip in impossible.first_items(5) {
+    for trip in rng.sample(impossible, 5) {
       expect not has_routes(padded, steps, possible + [trip])
     }
   }
+}
+
+// There are more hubs than a word holds, and some routes that go through none of them.
+test "it agrees with a plain search where many states are busy" (seed: u64) {
+  (count, hubs) = (400, 80)
+  var rng = random.new(seed), steps = List<Step>()
+  for _ in 0..count {
+    from = rng.below(count - 1)
+    steps.push((from, rng.between(from + 1, count - 1)))
+  }
+
+  for hub in rng.sample(List.filled_by(count - 2, at => at + 1), hubs) {
+    (before, after) = (rng.below(hub), rng.between(hub + 1, count - 1))
+    steps.append(List.filled(100, if rng.chance(0.5) { (before, hub) } else { (hub, after) }))
+  }
+
+  (possible, impossible) = draw_trips(count, steps, edit rng)
+  expect has_routes(count, steps, possible)
+  for trip in rng.sample(impossible, 10) { expect not has_routes(count, steps, possible + [trip]) }
 }

@@ -43,7 +43,12 @@ for layout in cube line; do
   done
 done
 
-check 'through_hub(BITS)' 13
+for detour in state ring funnel diamond bypass; do
+  check "busy_detours(BITS, :$detour, 1, :sampler)" 13
+  for hubs in 1 128; do
+    check "busy_detours(BITS, :$detour, $hubs, :plain)" 13
+  done
+done
 
 # These have too many states for their shares to be solved for, which is cubic.
 for weights in even by_cost; do

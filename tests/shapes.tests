@@ -108,16 +108,52 @@ fn steps_up(bits: Size, layout: Layout, state: Int) -> List<Int> {
   neighbors(bits, layout, state).filter(to => to > state)
 }
 
-// Each of the first 2^bits states steps to a hub, which steps to as many more, or skips the hub.
-fn through_hub(bits: Size) -> Int {
+// Where a skip's detour goes. A hub can be one state or a two-way ring. The detour can also be
+// gathered into it, spread out from it and meet again, or have nothing to do with it.
+type Detour = state | ring | funnel | diamond | bypass
+type Audit = plain | sampler
+
+// One-way moves from 2^bits starts to as many ends. Each start can skip to its end, or get there by
+// a short detour. They're shared among this many `hubs`.
+fn busy_detours(bits: Size, detour: Detour, hubs: Size, which: Audit) -> Int {
   n = 1 << bits
-  report = audit(List.filled_by(2 * n + 1, state => state), cost, from => {
-    if from < n {
-      return [move("step", from, n), move("skip", from, n + 1 + from)]
+  var moves = List.filled(4 * n + 2 * hubs, List<Move<Int>>())
+  for other in 0..n {
+    (middle, end, start, hub) = (n + other, 2 * n + other, 3 * n + other, 4 * n + other % hubs)
+    routes: List<List<Int>> = match detour {
+      :state => [[start, hub, end]]
+      :ring => [[start, middle, end], [middle, n + (other + hubs) % n, middle]]
+      :funnel => [[start, n + other % (n / 8), hub, end]]
+      :diamond => [[start, hub, middle, hub + hubs, end]]
+      :bypass => [[other, hub, end], [start, middle, end]]
     }
 
-    if from == n { List.filled_by(n, at => move("step", from, n + 1 + at)) } else { [] }
-  })
+    for route in routes {
+      for at in 1..route.size {
+        moves[route[at - 1]].push(move("step", route[at - 1], route[at]))
+      }
+    }
 
-  report.kinds.sum(kind => kind.moves)
+    moves[start].push(move("skip", start, end))
+  }
+
+  states = List.filled_by(moves.size, state => state)
+  unnecessary = match which {
+    :plain => audit(states, cost, from => moves[from]).unnecessary_kinds
+    :sampler => audit_sampler(
+      states,
+      cost,
+      _ => 1,
+      from => {
+        moves[from].map(each => SamplerMove {
+          kind: each.kind,
+          to: each.to,
+          cost_change: each.cost_change,
+        })
+      },
+    ).unnecessary_kinds
+  }
+
+  if unnecessary != ["skip"] { panic("only the skips have detours") }
+  moves.sum(from => from.size)
 }
