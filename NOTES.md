@@ -19,8 +19,9 @@
 13. Excusing a kind changes no finding or count.
 14. A program that excuses nothing builds unchanged, gets the same answers and is no slower. So `Report` and `KindSummary` can't gain a field, which would break a pattern that lists them all.
 15. With enough examples, a sampler's text shows every unbalanced pair exactly once.
+16. A kind is called unnecessary exactly when every state can still reach all that it could without it, however large the search.
 
-Rules 2, 3, 12 and 13 are about `audit` alone. Rule 5 holds whatever is excused. In rules 4 to 6, a sampler's move that's never accepted leads nowhere.
+Rules 2, 3, 12 and 13 are about `audit` alone. Rule 5 holds whatever is excused. In rules 4 to 6 and 16, a sampler's move that's never accepted leads nowhere.
 
 ## Other rules
 - Reachability is from every state, and not from one start.

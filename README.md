@@ -203,9 +203,10 @@ At a temperature T, a state's share is in proportion to exp(-cost / T). Say that
 
 `audit_sampler` takes about a second for 1.1 million moves, and 19 seconds and 5.3 GB for 13 million. If the target isn't kept, solving for the long-run shares adds a few seconds at 2,048 states. That many with a move between every two, all unbalanced, take 13 seconds and 2.2 GB. Exact sums over many different denominators grow faster than their terms: 20,000 from one state to another take 1.5 seconds.
 
-In both audits, finding unnecessary kinds can take much longer in two cases:
+A one-way move's detour is quickly found if it goes through a busy state, or a busy group of states that all reach each other. That's one whose moves in and out are over half the square root of all the moves, or about 600 of 1.5 million. That many moves take a second or two. In both audits, finding unnecessary kinds can take longer in three cases:
 - **Hundreds of kinds.** Each adds a few passes over all the moves. A million moves take half a second as one kind, and 20 seconds as 1,000 kinds. So keep a move's arguments out of its kind's name.
-- **One-way moves whose detours are long.** The time is then quadratic. A one-way line with leaps of half its length takes under a second for 100,000 states, and 45 seconds for a million.
+- **One-way moves whose detours take three steps or more, and pass nothing busy.** The time is quadratic if a large part of the states is within that many steps of each move's end. A one-way line with leaps of half its length takes under a second for 100,000 states, and 45 seconds for a million. Skips across a tree that narrows to one state and widens again take 10 seconds for 1.5 million moves, even if their detours are only seven steps.
+- **Thousands of states that are nearly busy.** The work for two-step detours can then grow as the moves to the power 1.5. At 1.5 million moves, that about doubles the time.
 
 ## What's proved
 These hold whenever `audit` returns or fails. A move of weight 0 doesn't count as a move in any of them. A stray move takes its share of the proposals, but is no link, detour or exit from a trap.
@@ -245,4 +246,4 @@ If your project runs `stet prove`, it proves some of this package's claims again
 - For a sampler, refusals are tested on examples. Stray moves, each kind's counts, `faulty_kinds()`, that fractions are in lowest terms and the text are compared with plain versions on generated samplers, as the proved findings are too. Those that are called clean are run for 2^400 steps from every start, and have to reach the target.
 - Long-run shares and the distance are worked out in floating point, by a method that never subtracts to find a share, and with exponents that don't run out. They're compared with exact solutions on up to 18 states, and with known answers on up to 2,048.
 - The advice on temperatures, and on using the Hastings acceptances, is followed and audited.
-- Scripts audit searches of up to 2.3 million moves and samplers of up to 4.2 million, check on nearly thirty shapes that the work grows little faster than the moves, and import the package into a new project, where they run the three examples above.
+- Scripts audit searches of up to 2.3 million moves and samplers of up to 4.2 million, check on over forty shapes that the work grows little faster than the moves, and import the package into a new project, where they run the three examples above.

@@ -2,14 +2,15 @@
 //
 // A search for each would be too slow. So states that can all reach each other are first merged
 // into one circle, which answers most questions in linear time. Of the rest, those that have a
-// short route are answered by a short search. The others take a pass over the graph for every 64
-// circles.
+// route through a hub are answered together, and those that have a short route by a short search.
+// The others take a pass over the graph for every 64 circles.
 
 part routes_proof
 
 import graph { Graph }
 
 import ./circles { Circles, are_circles, circles_of, graph_of }
+import ./hubs
 import ./steps { Step, are_within, reaches, reaches_all, stays_inside }
 
 // Whether `steps` give each of the `trips` a route from its first state to its second.
@@ -46,8 +47,11 @@ fn has_one_way_routes(state_count: Size, links: [Step], trips: [Step]) -> Bool {
   proved require are_in_order(links), are_within(links, state_count), are_within(trips, state_count)
   claim result == reaches_all(links, trips)
 
-  by_goal = trips.sorted_by(((_, to)) => to)
-  sources = graph_of(state_count, links.map(((from, to)) => (to, from)))
+  // The trips that are left have no route through a hub, so the searches can stop at one.
+  is_hub = hubs.find_hubs(state_count, links)
+  by_goal = hubs.other_trips(links, is_hub, trips).sorted_by(((_, to)) => to)
+  sources =
+    graph_of(state_count, links.filter(((_, to)) => not is_hub[to]).map(((from, to)) => (to, from)))
   var known_goals = List.filled_by(state_count, state => state), done: Size = 0
   while done < by_goal.size {
     invariant done <= by_goal.size and reaches_all(links, by_goal[..done])
