@@ -3,7 +3,7 @@
 
 part hubs_proof
 
-import ./steps { Step, reaches, reaches_through }
+import ./steps { Step, reaches }
 
 // A flag for each state, which is set if it's a hub.
 pub fn find_hubs(state_count: Size, links: [Step]) -> List<Bool> {
@@ -60,6 +60,7 @@ fn hubs_around(state_count: Size, links: [Step], hubs: [Int]) -> (List<u64>, Lis
   }
 
   for (from, to) in reverse links {
+    // This is the same pass, the other way round.
     invariant are_routes(links, ahead, behind)
 
     (had, gained) = (behind[to], behind[from])
