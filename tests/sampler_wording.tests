@@ -118,6 +118,31 @@ test "a tiny share that's far out comes before large ones that only rounding mov
     """)
 }
 
+// Two states that flip, where the heavier one's flip is accepted with `accept`.
+fn lopsided(targets: [Int], accept: (Int, Int)) -> Sampler {
+  var sampler = Sampler(targets)
+  for from in 0..2 {
+    sampler.add("flip", from, 1 - from, accept: if targets[from] > 1 { accept } else { (1, 1) })
+  }
+
+  sampler
+}
+
+test "small gaps that are equal are in the states' order" {
+  expect "{lopsided([3, 1], (33333, 100000)).report()}".ends_with("""
+    Long-run shares (2)
+      0 has 0.750001875, and its target is 0.750000000
+      1 has 0.249998125, and its target is 0.250000000
+    """)
+}
+
+test "that's so wherever an acceptance is cut off, and whichever state is heavier" {
+  (weight, whole) = (each(3, 7, 999, 30_001), Int(10).pow(each(2..=18)))
+  if weight > whole { return }
+  page = "{lopsided(each([weight, 1], [1, weight]), (whole / weight, whole)).report()}"
+  expect page.contains("Long-run shares (2)\n  0 has ")
+}
+
 test "the text says when there were too many states to work out the shares" {
   page = "{drift(2049, _ => (2, 1)).report()}"
   expect not page.contains("Long-run shares (")
