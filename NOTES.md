@@ -50,4 +50,4 @@ Rules 2, 3, 12 and 13 are about `audit` alone. Rule 5 holds whatever is excused.
 - A sampler is clean exactly when it has no wrong cost or stray move, every state reaches every other, the target is kept and the period is 1. It may have unbalanced pairs.
 - A kind is only blamed for an unbalanced pair if the target isn't kept, and its own flows across that pair differ.
 - Long-run shares are right to 0.000000001. They're left out if some state can't reach another, or if there are over 2,048 states and the target isn't kept.
-- The text shows the largest gaps between a long-run share and its target first. Gaps that only rounding tells apart are a tie, which goes to the earlier state.
+- The text shows the largest gaps between a long-run share and its target first. Gaps that only rounding tells apart are a tie, however small they are, and it goes to the earlier state. But if some share misses its target by over a millionth of it, those that are right to within their own rounding come last.

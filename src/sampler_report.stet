@@ -2,6 +2,7 @@ part sampler_wording
 
 import ./balance { UnbalancedPair }
 import ./costs { WrongCost }
+import ./gaps
 import ./landscape { Group }
 import ./long_run { LongRun, Visits, max_states }
 import ./move_graph { StrayMove }

@@ -16,7 +16,7 @@ pub fn SamplerReport.describe(self, name: fn(State) -> Text, examples: Size = 3)
   page.bad_moves(@wrong_costs, @stray_moves, names, name)
   @add_pairs(edit page, names)
   if @long_run is :found(visits) {
-    by_gap = List.filled_by(names.size, state => state).sorted_by(state => -gap_of(visits, state))
+    by_gap = gaps.largest_first(visits, @kinds.sum(kind => kind.moves))
     page.section("Long-run shares", by_gap, state => share_line(visits, state, names))
   }
 
@@ -102,16 +102,6 @@ fn pair_line(pair: UnbalancedPair, names: [Text]) -> Text {
     pair.reverse_hastings.map(acceptance => "{acceptance} back") else "nothing is proposed back"
   "{step} has flow {pair.forward}, and back has {pair.reverse}. "
     + "Hastings accepts {pair.forward_hastings}, and {back}"
-}
-
-// The gap between a state's two shares, without the digits that rounding decides. Those would break
-// ties at random, and put large shares that are right ahead of a tiny one that's far out.
-fn gap_of(visits: Visits, state: Size) -> F64 {
-  (share, target) = (visits.shares[state].to_float(), visits.target_shares[state].to_float())
-  gap = (share - target).abs()
-  if gap < target * 1e-12 { return 0.0 }
-  (fraction, exponent) = gap.frexp()
-  fraction.round_to(10).ldexp(exponent)
 }
 
 fn share_line(visits: Visits, state: Size, names: [Text]) -> Text {
