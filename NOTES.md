@@ -1,7 +1,7 @@
 # Notes
 
 ## Open questions
-- **Should a move that leads outside the states be excusable?** The ticket says that an excused kind's faults don't count against the verdict, but rule 5 says that such an audit is never clean, and the ticket doesn't name that rule. So rule 5 is kept: the kind is marked "excused" and isn't called faulty, but the audit isn't clean.
+- **Should the report's unbalanced pairs be sorted by destination?** The ticket's case 4 has 2 to 0 third. One state's pairs are in the order of its moves, so it's third if "jump" is listed first, and fourth if "turn" is. No finding may change, so that order is kept.
 
 ## Rules that must always hold
 1. A move is reported for a wrong cost exactly when its claimed change differs from the full costs, however large they are.

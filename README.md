@@ -245,5 +245,5 @@ If your project runs `stet prove`, it proves some of this package's claims again
 - The advice above on weighing two kinds is compared with the chances that it should give.
 - For a sampler, refusals are tested on examples. Stray moves, each kind's counts, `faulty_kinds()`, that fractions are in lowest terms and the text are compared with plain versions on generated samplers, as the proved findings are too. Those that are called clean are run for 2^400 steps from every start, and have to reach the target.
 - Long-run shares and the distance are worked out in floating point, by a method that never subtracts to find a share, and with exponents that don't run out. They're compared with exact solutions on up to 18 states, and with known answers on up to 2,048. Their order in the text is compared with their exact gaps.
-- The advice on temperatures, and on using the Hastings acceptances, is followed and audited.
+- The advice on temperatures, and on using the Hastings acceptances, is followed and audited. So is the advice to audit again after removing a kind.
 - Scripts audit searches of up to 2.3 million moves and samplers of up to 4.2 million, check on over forty shapes that the work grows little faster than the moves, and import the package into a new project, where they run the three examples above.
