@@ -203,7 +203,9 @@ At a temperature T, a state's share is in proportion to exp(-cost / T). Say that
 
 `audit_sampler` takes about a second for 1.1 million moves, and 19 seconds and 5.3 GB for 13 million. If the target isn't kept, solving for the long-run shares adds a few seconds at 2,048 states. That many with a move between every two, all unbalanced, take 13 seconds and 2.2 GB. Exact sums over many different denominators grow faster than their terms: 20,000 from one state to another take 1.5 seconds.
 
-A one-way move's detour is quickly found if it goes through a busy state, or a busy group of states that all reach each other. That's one whose moves in and out are over half the square root of all the moves, or about 600 of 1.5 million. That many moves take a second or two. In both audits, finding unnecessary kinds can take longer in three cases:
+A one-way move's detour is quickly found if it goes through a busy state, or a busy group of states that all reach each other. A search of that shape takes about a second for 1.5 million moves, and 13 seconds for 15 million. A state or a group is busy if the other kinds' moves into and out of it number over half the square root of all the moves, which is about 600 of 1.5 million.
+
+In both audits, finding unnecessary kinds can take longer in three cases:
 - **Hundreds of kinds.** Each adds a few passes over all the moves. A million moves take half a second as one kind, and 20 seconds as 1,000 kinds. So keep a move's arguments out of its kind's name.
 - **One-way moves whose detours take three steps or more, and pass nothing busy.** The time is quadratic if a large part of the states is within that many steps of each move's end. A one-way line with leaps of half its length takes under a second for 100,000 states, and 45 seconds for a million. Skips across a tree that narrows to one state and widens again take 10 seconds for 1.5 million moves, even if their detours are only seven steps.
 - **Thousands of states that are nearly busy.** The work for two-step detours can then grow as the moves to the power 1.5. At 1.5 million moves, that about doubles the time.
