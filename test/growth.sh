@@ -5,11 +5,12 @@ set -eu
 
 status=0
 
-# Takes a call from tests/shapes.tests, with BITS for its size, and a size to start from. With 16
-# times the states, a move may take up to 3 times the work. Quadratic work would approach 16 times.
+# Takes a call from tests/helpers/shapes.tests, with BITS for its size, and a size to start from.
+# With 16 times the states, a move may take up to 3 times the work. Quadratic work would approach 16
+# times.
 check() {
   small=$2 large=$(($2 + 4))
-  stet eval tests/shapes.tests --cost "$(echo "$1" | sed "s/BITS/each($small, $large)/")" |
+  stet eval tests/helpers/shapes.tests --cost "$(echo "$1" | sed "s/BITS/each($small, $large)/")" |
     awk -v call="$1" -v small="$small" -v large="$large" '
       $2 == "=>" { moves[$1] = $3 + 0 }
       $1 == "cost" { work[$3 + 0] = $4 + 0 }

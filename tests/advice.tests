@@ -3,8 +3,8 @@
 import random
 
 import moveaudit { Acceptance, BigFraction, SamplerMove, SamplerReport, audit_sampler }
-import ./samplers { Odds, Sampler }
-import ./searches { Drawn }
+import ./helpers/samplers { Odds, Sampler }
+import ./helpers/searches { Drawn }
 
 const readme: [u8] = embed "../README.md"
 

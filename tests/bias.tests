@@ -1,6 +1,6 @@
 import moveaudit { BiasedState }
-import ./larger { Larger }
-import ./searches { Drawn, Search }
+import ./helpers/larger { Larger }
+import ./helpers/searches { Drawn, Search }
 
 test "the middle of a line is favored over its ends" {
   var search = Search([0, 0, 0])

@@ -1,6 +1,6 @@
 import moveaudit { Move, StrayMove, WrongCost }
-import ./larger { Larger }
-import ./searches { Drawn, Search }
+import ./helpers/larger { Larger }
+import ./helpers/searches { Drawn, Search }
 
 test "a change that's off by one is reported, and a right one beside it isn't" {
   var search = Search([10, 7])

@@ -1,5 +1,5 @@
 import moveaudit { Fraction, KindSummary, Move, Report, UnevenPair }
-import ./searches { Search }
+import ./helpers/searches { Search }
 
 // Five states in a ring. Each can step either way, or restart at state 0 and claim no change.
 fn ring_with_restarts() -> Search {

@@ -1,8 +1,10 @@
 import moveaudit { BigFraction }
-import ./exact { Exact }
-import ./larger { Larger }
-import ./samplers { Odds, Sampler, drift, ladder, line_of_four, near_twins, refused_flip, turns }
-import ./searches { Drawn }
+import ./helpers/exact { Exact }
+import ./helpers/larger { Larger }
+import ./helpers/samplers {
+  Odds, Sampler, drift, ladder, line_of_four, near_twins, refused_flip, turns,
+}
+import ./helpers/searches { Drawn }
 
 // Each unbalanced pair's states, its flows and its Hastings acceptances.
 fn pairs(sampler: Sampler) -> List<Text> {

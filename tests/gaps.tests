@@ -2,8 +2,8 @@
 
 import random
 
-import ./exact { Exact }
-import ./samplers { Sampler, drift }
+import ./helpers/exact { Exact }
+import ./helpers/samplers { Sampler, drift }
 
 // A Metropolis sampler on a ring, whose acceptances are cut off after some decimal places. Its
 // weights are of all sizes, and repeat, so gaps are often equal. With just two weights, even those

@@ -1,6 +1,6 @@
 import moveaudit { Group, Move }
-import ./larger { Larger }
-import ./searches { Drawn, Search }
+import ./helpers/larger { Larger }
+import ./helpers/searches { Drawn, Search }
 
 fn members(groups: [Group]) -> List<List<Int>> {
   groups.map(group => group.states.map(state => Int(state)))

@@ -1,10 +1,10 @@
 import random
 
 import moveaudit { Visits }
-import ./samplers {
+import ./helpers/samplers {
   Loops, Odds, Sampler, drift, ladder, line_of_four, near_twins, refused_flip, turns,
 }
-import ./searches { Drawn }
+import ./helpers/searches { Drawn }
 
 fn visits_of(sampler: Sampler) -> Visits {
   :found(visits) = sampler.report().long_run else panic("it has long-run shares")

@@ -3,8 +3,8 @@
 import json
 
 import moveaudit { Group, Report }
-import ./larger { Larger }
-import ./searches { Drawn, Search }
+import ./helpers/larger { Larger }
+import ./helpers/searches { Drawn, Search }
 
 // A line at the margin, and the indented lines under it.
 data Section { heading: Text, lines: List<Text> = [] }

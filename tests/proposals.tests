@@ -1,6 +1,6 @@
 import moveaudit { Fraction, MissingReversal, Move, UnevenPair }
-import ./larger { Larger }
-import ./searches { Drawn, Search }
+import ./helpers/larger { Larger }
+import ./helpers/searches { Drawn, Search }
 
 test "a move may be undone by one of another kind" {
   var search = Search([0, 0])

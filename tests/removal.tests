@@ -1,5 +1,5 @@
-import ./larger { Larger }
-import ./searches { Drawn, Search }
+import ./helpers/larger { Larger }
+import ./helpers/searches { Drawn, Search }
 
 test "a shortcut is unnecessary, and the steps that it skips aren't" {
   var search = Search([0, 0, 0])

@@ -1,7 +1,7 @@
 import moveaudit { Acceptance, SamplerMove, SamplerProblem, audit_sampler }
-import ./larger { Larger }
-import ./samplers { Odds, Sampler, ladder, refused_flip }
-import ./searches { Drawn }
+import ./helpers/larger { Larger }
+import ./helpers/samplers { Odds, Sampler, ladder, refused_flip }
+import ./helpers/searches { Drawn }
 
 fn flips(target: Int, accept: (Int, Int), weight: Int = 1) -> Sampler {
   var sampler = Sampler([1, target])

@@ -1,8 +1,8 @@
-import ./larger { Larger }
-import ./samplers {
+import ./helpers/larger { Larger }
+import ./helpers/samplers {
   Loops, Odds, Sampler, drift, ladder, line_of_four, near_twins, refused_flip, turns,
 }
-import ./searches { Drawn }
+import ./helpers/searches { Drawn }
 
 fn expect_verdict(sampler: Sampler, period: Int?, is_clean: Bool) {
   report = sampler.report()

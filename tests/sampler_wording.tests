@@ -1,9 +1,9 @@
 import moveaudit { SamplerReport, UnbalancedPair }
-import ./larger { Larger }
-import ./samplers {
+import ./helpers/larger { Larger }
+import ./helpers/samplers {
   Loops, Odds, Sampler, drift, ladder, line_of_four, near_twins, refused_flip, turns,
 }
-import ./searches { Drawn }
+import ./helpers/searches { Drawn }
 
 test "case 1: the text gives both reasons, and equal gaps are in the states' order" {
   expect "{line_of_four((1, 1)).report()}" == """

@@ -1,8 +1,10 @@
 import moveaudit { SamplerKind }
-import ./exact
-import ./larger { Larger }
-import ./samplers { Loops, Odds, Sampler, ladder, line_of_four, near_twins, refused_flip, turns }
-import ./searches { Drawn }
+import ./helpers/exact
+import ./helpers/larger { Larger }
+import ./helpers/samplers {
+  Loops, Odds, Sampler, ladder, line_of_four, near_twins, refused_flip, turns,
+}
+import ./helpers/searches { Drawn }
 
 fn expect_blame(sampler: Sampler, keeps_target: Bool, faulty: List<Text>) {
   report = sampler.report()

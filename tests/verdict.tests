@@ -1,6 +1,6 @@
 import moveaudit { KindSummary, Move }
-import ./larger { Larger }
-import ./searches { Drawn, Search }
+import ./helpers/larger { Larger }
+import ./helpers/searches { Drawn, Search }
 
 test "a single state with no moves is clean" { expect Search([7]).report().is_clean() }
 

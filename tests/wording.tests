@@ -1,5 +1,5 @@
 import moveaudit { Move }
-import ./searches { Search }
+import ./helpers/searches { Search }
 
 test "a clean report has no empty headings" {
   var search = Search([3, 4])
