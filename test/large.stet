@@ -4,11 +4,10 @@
 import moveaudit { Move, Report, audit }
 
 import ../demo/tours
-
-data WrongReport { shape: Text }
+import ../tests/helpers/timing { timed, wants_larger }
 
 fn main() {
-  is_larger = Env.args() is [size] and size.to_int() == 10
+  is_larger = wants_larger()
   scale = if is_larger { 10 } else { 1 }
   timed("tours", () => round_trips(if is_larger { 10 } else { 9 }))
   timed("one-way line", () => one_way_line(100_000 * scale))
@@ -18,12 +17,6 @@ fn main() {
   timed("restarts", () => excused_restarts(300_000 * scale))
   timed("star", () => star(10_000 * scale))
   timed("all pairs", () => all_pairs(if is_larger { 2000 } else { 600 }))
-}
-
-fn timed(shape: Str, is_right: fn() -> Bool fails moveaudit.Problem) {
-  start = Clock.monotonic()
-  if not is_right() { fail WrongReport { shape } }
-  Console.print("{shape}: {(Clock.monotonic() - start).ms()} ms")
 }
 
 fn round_trips(towns: Size) -> Bool {

@@ -6,11 +6,11 @@ import random
 import moveaudit { Acceptance, SamplerMove, SamplerReport, audit_sampler }
 
 import ../demo/tours
-
-data WrongReport { shape: Text }
+import ../tests/helpers/sampler_moves { metropolis, with_acceptance }
+import ../tests/helpers/timing { timed, wants_larger }
 
 fn main() {
-  is_larger = Env.args() is [size] and size.to_int() == 10
+  is_larger = wants_larger()
   scale = if is_larger { 10 } else { 1 }
   timed("tours", () => round_trips(if is_larger { 10 } else { 9 }))
   timed("all pairs", all_pairs)
@@ -19,29 +19,17 @@ fn main() {
   timed("parallel moves", () => parallel_moves(2000 * scale))
 }
 
-fn timed(shape: Str, is_right: fn() -> Bool fails moveaudit.Problem | moveaudit.SamplerProblem) {
-  start = Clock.monotonic()
-  if not is_right() { fail WrongReport { shape } }
-  Console.print("{shape}: {(Clock.monotonic() - start).ms()} ms")
-}
-
 // A Metropolis sampler, for which each four blocks of length halve a tour's weight.
 fn round_trips(towns: Size) -> Bool {
   report = audit_sampler(tours.all_tours(towns), tours.length, weight_of, tour => {
-    tours.mended(tour).map(each => SamplerMove {
-      kind: each.kind,
-      to: each.to,
-      cost_change: each.cost_change,
-      acceptance: metropolis(weight_of(tour), weight_of(each.to)),
-    })
+    here = weight_of(tour)
+    tours.mended(tour).map(each => with_acceptance(each, metropolis(here, weight_of(each.to))))
   })
 
   report.is_clean() and report.unbalanced_pairs.is_empty() and report.long_run is :found(_)
 }
 
 fn weight_of(tour: tours.Tour) -> Int { 1 << (60 - tours.length(tour) / 4) }
-
-fn metropolis(from: Int, to: Int) -> Acceptance { Acceptance(min(from, to), from) }
 
 // The most states whose shares are solved for, each with a move to every other. The weights are the
 // same both ways, so a state's share is its part of them all.

@@ -4,6 +4,7 @@ import random
 
 import moveaudit { Acceptance, Move, SamplerMove, SamplerReport, audit_sampler }
 import ./exact { Exact }
+import ./sampler_moves { with_acceptance }
 import ./searches { Search }
 
 // `acceptances` has an item for each of the search's moves.
@@ -31,10 +32,8 @@ pub fn Sampler.add(
 pub fn Sampler.states(self) -> List<Int> { @search.states() }
 
 pub fn Sampler.moves(self, from: Int) -> List<SamplerMove<Int>> {
-  List.filled_by(@search.moves[from].size, index => {
-    Move { kind, to, cost_change, weight } = @search.moves[from][index]
-    SamplerMove { kind, to, cost_change, weight, acceptance: @acceptances[from][index] }
-  })
+  moves = @search.moves[from]
+  List.filled_by(moves.size, index => with_acceptance(moves[index], @acceptances[from][index]))
 }
 
 pub fn Sampler.report(self) -> SamplerReport<Int> {

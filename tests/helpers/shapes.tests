@@ -1,7 +1,8 @@
 // Searches that can be made at any size, for test/growth.sh to count the work of auditing them.
 // Each function audits one that has 2^bits states, and returns its number of moves.
 
-import moveaudit { Acceptance, Move, SamplerMove, audit, audit_sampler }
+import moveaudit { Acceptance, Move, audit, audit_sampler }
+import ./sampler_moves { metropolis, with_acceptance }
 
 // A cost that's different for nearly every state.
 fn cost(state: Int) -> Int { Int((u64(state + 1) *% 0x9E3779B97F4A7C15) >> 34) }
@@ -38,9 +39,7 @@ fn shape(bits: Size, layout: Layout, weights: Weights, hub: Hub) -> Int {
 fn sampler(bits: Size, layout: Layout, weights: Weights, hub: Hub) -> Int {
   report = audit_sampler(List.filled_by(1 << bits, state => state), cost, target_weight, from => {
     shape_moves(bits, layout, weights, hub, from).map(each => {
-      Move { kind, to, cost_change, weight } = each
-      acceptance = Acceptance(min(target_weight(to), target_weight(from)), target_weight(from))
-      SamplerMove { kind, to, cost_change, weight, acceptance }
+      with_acceptance(each, metropolis(target_weight(from), target_weight(each.to)))
     })
   })
 
@@ -144,13 +143,7 @@ fn busy_detours(bits: Size, detour: Detour, hubs: Size, which: Audit) -> Int {
       states,
       cost,
       _ => 1,
-      from => {
-        moves[from].map(each => SamplerMove {
-          kind: each.kind,
-          to: each.to,
-          cost_change: each.cost_change,
-        })
-      },
+      from => moves[from].map(each => with_acceptance(each, Acceptance(1, 1))),
     ).unnecessary_kinds
   }
 
