@@ -26,35 +26,35 @@ check() {
       }' || status=1
 }
 
-check 'flips_and_restart(BITS)' 10
+check 'audit_and_count_flips_and_restart(BITS)' 10
 for layout in cube line; do
   for weights in even by_cost; do
     for hub in no_hub inward outward; do
-      check "shape(BITS, :$layout, :$weights, :$hub)" 10
+      check "audit_and_count_shape(BITS, :$layout, :$weights, :$hub)" 10
     done
   done
 done
 
-check 'only_adds(BITS)' 12
+check 'audit_and_count_only_adds(BITS)' 12
 for layout in cube line; do
   for span in 1 3; do
     for is_needed in false true; do
-      check "one_way(BITS, :$layout, $span, $is_needed)" 12
+      check "audit_and_count_one_way(BITS, :$layout, $span, $is_needed)" 12
     done
   done
 done
 
 for detour in state ring funnel diamond bypass; do
-  check "busy_detours(BITS, :$detour, 1, :sampler)" 13
+  check "audit_and_count_busy_detours(BITS, :$detour, 1, :sampler)" 13
   for hubs in 1 128; do
-    check "busy_detours(BITS, :$detour, $hubs, :plain)" 13
+    check "audit_and_count_busy_detours(BITS, :$detour, $hubs, :plain)" 13
   done
 done
 
 # These have too many states for their shares to be solved for, which is cubic.
 for weights in even by_cost; do
   for hub in no_hub inward outward; do
-    check "sampler(BITS, :line, :$weights, :$hub)" 12
+    check "audit_and_count_sampler(BITS, :line, :$weights, :$hub)" 12
   done
 done
 

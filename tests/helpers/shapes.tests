@@ -1,5 +1,5 @@
 // Searches that can be made at any size, for test/growth.sh to count the work of auditing them.
-// Each function audits one that has 2^bits states, and returns its number of moves.
+// Each `audit_and_count` function audits one of size 2^bits, and returns its number of moves.
 
 import moveaudit { Acceptance, Move, audit, audit_sampler }
 import ./sampler_moves { metropolis, with_acceptance }
@@ -11,13 +11,13 @@ fn move(kind: Str, from: Int, to: Int, weight: Int = 1) -> Move<Int> {
   Move { kind, to, cost_change: cost(to) - cost(from), weight }
 }
 
-fn count_audited(bits: Size, moves: fn(Int) -> List<Move<Int>>) -> Int {
+fn audit_and_count(bits: Size, moves: fn(Int) -> List<Move<Int>>) -> Int {
   audit(List.filled_by(1 << bits, state => state), cost, moves).kinds.sum(kind => kind.moves)
 }
 
 // Flips one bit, preferring a cheaper result, or starts again from state 0.
-fn flips_and_restart(bits: Size) -> Int {
-  count_audited(bits, from => {
+fn audit_and_count_flips_and_restart(bits: Size) -> Int {
+  audit_and_count(bits, from => {
     flips = List.filled_by(bits, bit => from ^ (1 << bit))
     flips.map(to => move("flip", from, to, weight: (1 << 30) - cost(to)))
       + [move("restart", from, 0)]
@@ -31,12 +31,12 @@ type Weights = even | by_cost
 // Whether every state has a move to state 0, or state 0 has one to every state.
 type Hub = no_hub | inward | outward
 
-fn shape(bits: Size, layout: Layout, weights: Weights, hub: Hub) -> Int {
-  count_audited(bits, from => shape_moves(bits, layout, weights, hub, from))
+fn audit_and_count_shape(bits: Size, layout: Layout, weights: Weights, hub: Hub) -> Int {
+  audit_and_count(bits, from => shape_moves(bits, layout, weights, hub, from))
 }
 
 // The same moves, with a Metropolis acceptance for a target that prefers cheaper states.
-fn sampler(bits: Size, layout: Layout, weights: Weights, hub: Hub) -> Int {
+fn audit_and_count_sampler(bits: Size, layout: Layout, weights: Weights, hub: Hub) -> Int {
   report = audit_sampler(List.filled_by(1 << bits, state => state), cost, target_weight, from => {
     shape_moves(bits, layout, weights, hub, from).map(each => {
       with_acceptance(each, metropolis(target_weight(from), target_weight(each.to)))
@@ -76,8 +76,8 @@ fn neighbors(bits: Size, layout: Layout, state: Int) -> List<Int> {
 }
 
 // Adds one item to a set, or two that are next to each other. Its author forgot to take any out.
-fn only_adds(bits: Size) -> Int {
-  count_audited(bits, from => {
+fn audit_and_count_only_adds(bits: Size) -> Int {
+  audit_and_count(bits, from => {
     var moves = List<Move<Int>>()
     for (kind, items) in [("add", 1), ("add two", 3)] {
       for bit in 0..bits {
@@ -92,8 +92,8 @@ fn only_adds(bits: Size) -> Int {
 
 // Steps that only lead to higher states, and a shortcut that takes `span` of them at once. If it
 // `is_needed`, it's the only way out of state 0.
-fn one_way(bits: Size, layout: Layout, span: Size, is_needed: Bool) -> Int {
-  count_audited(bits, from => {
+fn audit_and_count_one_way(bits: Size, layout: Layout, span: Size, is_needed: Bool) -> Int {
+  audit_and_count(bits, from => {
     var moves = steps_up(bits, layout, from).map(to => move("step", from, to))
     var end = from
     for _ in 0..span { end = steps_up(bits, layout, end).last() else end }
@@ -114,7 +114,7 @@ type Audit = plain | sampler
 
 // One-way moves from 2^bits starts to as many ends. Each start can skip to its end, or get there by
 // a short detour. They're shared among this many `hubs`.
-fn busy_detours(bits: Size, detour: Detour, hubs: Size, which: Audit) -> Int {
+fn audit_and_count_busy_detours(bits: Size, detour: Detour, hubs: Size, which: Audit) -> Int {
   n = 1 << bits
   var moves = List.filled(4 * n + 2 * hubs, List<Move<Int>>())
   for other in 0..n {
