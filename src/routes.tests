@@ -36,7 +36,7 @@ fn draw_trips(count: Size, steps: [Step], edit rng: random.Rng) -> (List<Step>, 
 }
 
 // Generated lists are too short to need a second word of goals.
-test "it agrees with a plain search on more than 64 states" (seed: u64) {
+test "routes agree with a plain search on more than 64 states" (seed: u64) {
   count = 150
   var rng = random.new(seed)
   steps = List.filled_by(190, _ => (rng.below(count), rng.below(count)))
@@ -52,7 +52,7 @@ test "it agrees with a plain search on more than 64 states" (seed: u64) {
 }
 
 // There are more hubs than a word holds, and some routes that go through none of them.
-test "it agrees with a plain search where many states are busy" (seed: u64) {
+test "routes agree with a plain search where many states are busy" (seed: u64) {
   (count, hubs) = (400, 80)
   var rng = random.new(seed), steps = List<Step>()
   for _ in 0..count {

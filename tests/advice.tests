@@ -90,7 +90,7 @@ fn rounded_line(costs: [Int], temperature: F64) -> Sampler {
   sampler
 }
 
-test "across a high barrier they miss by as much as the README says" {
+test "rounded acceptances miss across a high barrier by as much as the README says" {
   var sampler = rounded_line([0, 50, 1], 1.0)
   expect sampler.targets == [1_000_000_000_000_000_000, 1, 367_879_441_171_442_304]
   expect sampler.acceptances[2][0] == Acceptance(1, 1_000_000_000_000_000_000)
@@ -101,7 +101,7 @@ test "across a high barrier they miss by as much as the README says" {
   expect readme.contains("a distance of 0.23")
 }
 
-test "whatever the barriers, the distance is real, and acceptances from the weights mend it" (
+test "a miss from rounded acceptances is real, and acceptances from the weights mend it" (
   seed: u64,
 ) {
   var rng = random.new(seed)

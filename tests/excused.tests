@@ -81,7 +81,7 @@ test "an excused kind's moves are still reversals" {
   expect judged.is_clean()
 }
 
-test "names match exactly" {
+test "the names of excused kinds match exactly" {
   judged = ring_with_restarts().report().excusing([each("Restart", "restart ", "re", "")])
   expect judged.faulty_kinds() == ["restart"] and not judged.is_clean()
 }

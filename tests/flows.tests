@@ -14,30 +14,30 @@ fn pairs(sampler: Sampler) -> List<Text> {
   })
 }
 
-test "case 1: the ends of a line send too much, unless they accept half" {
+test "the ends of a line send too much flow, unless they accept half their moves" {
   expect pairs(line_of_four((1, 1))) == ["0 1: 1/4 1/8, 1/2 1", "3 2: 1/4 1/8, 1/2 1"]
   expect pairs(line_of_four((1, 2))).is_empty()
 }
 
-test "case 2: a Metropolis sampler balances, even with a stray move" {
+test "a Metropolis sampler balances, even with a stray move" {
   expect pairs(ladder(each((0, 1), (1, 2)))).is_empty()
 }
 
-test "case 3: a way back that's never proposed has no Hastings acceptance" {
+test "a way back that's never proposed has no Hastings acceptance" {
   expect pairs(turns((1, 1))) == ["0 1: 1/3 0, 0 none", "1 2: 1/3 0, 0 none", "2 0: 1/3 0, 0 none"]
   expect pairs(turns((1, 2))) == ["0 1: 1/6 0, 0 none", "1 2: 1/6 0, 0 none", "2 0: 1/6 0, 0 none"]
 }
 
-test "case 4: one that's proposed but never accepted has one" {
+test "a way back that's proposed but never accepted has a Hastings acceptance" {
   expect pairs(refused_flip()) == ["1 0: 1/2 0, 1 1"]
 }
 
-test "case 5: every pair of a drift is unbalanced" {
+test "all neighbors on a drifting line are unbalanced" {
   expect pairs(drift(100, _ => (49, 51)))
     == List.filled_by(99, from => "{from} {from + 1}: 51/10000 49/10000, 49/51 1")
 }
 
-test "case 6: flows differ by less than a float could show" {
+test "flows that differ by less than a float could show are unbalanced" {
   [pair] = near_twins((1, 1)).report().unbalanced_pairs else panic("there's one pair")
   expect pair.from == 1 and pair.to == 0
   expect "{pair.forward}" == "4611686018427387905/18446744073709551618"

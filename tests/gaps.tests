@@ -57,7 +57,7 @@ test "larger gaps come first, and equal ones are in the states' order" (seed: u6
   }
 }
 
-test "equal gaps are in order on a long line too, where rounding adds up" {
+test "equal gaps are in order on a long line, where rounding adds up" {
   (toward, away) = each((9, 1), (51, 49), (1_000_001, 1_000_000), (1_000_000, 1_000_003))
   mirrored = drift(1000, state => if state < 500 { (toward, away) } else { (away, toward) })
   var seen = Set<Int>()

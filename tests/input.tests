@@ -45,7 +45,7 @@ data Broken {}
 
 fn broken_cost(_state: Text) -> Int { fail Broken {} }
 
-test "the author's own failure is passed on" {
+test "a failure of the author's cost function is passed on" {
   expect audit(both, broken_cost, _ => to_a([])) fails Broken {}
 }
 
@@ -54,7 +54,7 @@ fn broken_moves(state: Text) -> List<Move<Text>> {
   to_a([1])
 }
 
-test "so is a failure of the moves, even from the last state" {
+test "a failure of the author's moves is passed on, even from the last state" {
   expect audit(both, free, broken_moves) fails Broken {}
 }
 

@@ -19,34 +19,34 @@ fn expect_visits(sampler: Sampler, shares: [F64], distance: F64) {
   for at, share in shares { expect is_near(visits.shares[at].to_float(), share) }
 }
 
-test "case 1: the middle of a line is visited twice as often, whatever its period" {
+test "the middle of a line is visited twice as often as its ends, whatever its period" {
   expect_visits(line_of_four((1, 1)), [1.0 / 6.0, 1.0 / 3.0, 1.0 / 3.0, 1.0 / 6.0], 1.0 / 6.0)
   expect_visits(line_of_four((1, 2)), [0.25, 0.25, 0.25, 0.25], 0.0)
 }
 
-test "cases 2 and 3: a target that's kept is the long run" {
+test "the long-run shares are the target, if that's kept" {
   expect_visits(ladder(each((0, 1), (1, 2))), [4.0 / 7.0, 2.0 / 7.0, 1.0 / 7.0], 0.0)
   expect_visits(turns((1, 1)), [1.0 / 3.0, 1.0 / 3.0, 1.0 / 3.0], 0.0)
 }
 
-test "case 4: there are no shares if a state can't be reached, even if the target is kept" {
+test "there are no long-run shares if a state can't be reached, even if the target is kept" {
   expect refused_flip().report().long_run is :not_connected
   expect Sampler(List.filled(each(2, 2049), 1)).report().long_run is :not_connected
 }
 
-test "case 5: a slight drift adds up" {
+test "a slight drift along a line adds up to very uneven shares" {
   visits = visits_of(drift(100, _ => (49, 51)))
   expect is_near(visits.shares[0].to_float(), 0.000761111)
   expect is_near(visits.shares[99].to_float(), 0.039946950)
   expect is_near(visits.distance, 0.417498808)
 }
 
-test "case 6: the target weights may add up to more than an Int holds" {
+test "the target weights may add up to more than an Int holds" {
   expect_visits(near_twins((1, 1)), [0.5, 0.5], 0.0)
   expect visits_of(near_twins((1, 1))).target_shares.map(share => share.to_float()) == [0.5, 0.5]
 }
 
-test "case 7: two wells share the visits, though the way between is too rare for a float" {
+test "two wells share the visits, though the way between is too rare for a float" {
   visits = visits_of(drift(2000, state => if state < 1000 { (9, 1) } else { (1, 9) }))
   for end in [0, 1999] { expect is_near(visits.shares[end].to_float(), 0.444444444) }
   for next in [1, 1998] { expect is_near(visits.shares[next].to_float(), 0.049382716) }

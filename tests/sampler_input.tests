@@ -10,16 +10,16 @@ fn flips(target: Int, accept: (Int, Int), weight: Int = 1) -> Sampler {
   sampler
 }
 
-test "case 8: a target weight under 1 is refused" {
+test "a target weight under 1 is refused" {
   expect flips(each(0, -1, Int.min_value()), (1, 1)).report() fails :bad_target_weight(1)
 }
 
-test "case 8: an acceptance that isn't a chance is refused" {
+test "an acceptance that isn't a chance is refused" {
   accept = each((3, 2), (-1, 2), (0, 0), (1, 0), (-1, -2), (0, -1))
   expect flips(1, accept).report() fails :bad_acceptance(1)
 }
 
-test "any chance is allowed, and any target weight from 1 up" {
+test "any acceptance from 0 to 1 is allowed, and any target weight from 1 up" {
   most = Int.max_value()
   expect flips(each(1, most), each((0, 1), (2, 4), (7, 7), (most, most))).report() succeeds
 }
@@ -34,7 +34,7 @@ test "a move has to have a valid acceptance even if it goes nowhere" {
   expect sampler.report() fails :bad_acceptance(1)
 }
 
-test "what the other audit refuses is refused too" {
+test "a sampler is refused for whatever a plain search is" {
   expect Sampler([]).report() fails :no_states
   expect audit_sampler([7, 7], _ => 0, _ => 1, _ => []) fails :repeated_state(1)
   expect flips(1, (1, 1), weight: -1).report() fails :negative_weight(1)
@@ -92,12 +92,12 @@ test "each of a sampler's functions is called once for each state" {
   expect costed == [5, 3] and weighed == [5, 3] and expanded == [5, 3]
 }
 
-test "case 2: a move to an invalid state is only stray if it's sometimes accepted" {
+test "a move to an invalid state is only stray if it's sometimes accepted" {
   expect ladder((0, 1)).report().stray_moves.is_empty()
   expect ladder((1, 2)).report().stray_moves.map(move => (move.from, move.to)) == [(2, 3)]
 }
 
-test "case 4: a move that's never accepted leads nowhere, but its cost is checked" {
+test "a move that's never accepted leads nowhere, but its cost is checked" {
   report = refused_flip().report()
   expect report.wrong_costs.map(move => (move.from, move.claimed, Int(move.actual))) == [(0, 5, 1)]
   expect report.unreachable.map(group => group.states) == [[1]]
@@ -118,10 +118,13 @@ fn expect_findings_of_search(sampler: Sampler) {
   expect report.removable_together == plain.removable_together
 }
 
-test "routes are those of the moves that can be accepted" (drawn: Drawn, odds: Odds) {
+test "a sampler's routes are those of the moves that can be accepted" (drawn: Drawn, odds: Odds) {
   expect_findings_of_search(odds.sampler(drawn.search()))
 }
 
-test "and so they are in larger samplers" (larger: Larger, odds: Odds) {
+test "a larger sampler's routes are those of the moves that can be accepted" (
+  larger: Larger,
+  odds: Odds,
+) {
   expect_findings_of_search(odds.sampler(larger.search()))
 }

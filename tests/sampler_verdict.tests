@@ -9,30 +9,30 @@ fn expect_verdict(sampler: Sampler, period: Int?, is_clean: Bool) {
   expect report.period == period and report.is_clean() == is_clean
 }
 
-test "case 1: a line has period 2, until its ends turn moves down" {
+test "a line has period 2, until its ends turn moves down" {
   expect_verdict(line_of_four((1, 1)), period: 2, is_clean: false)
   expect_verdict(line_of_four((1, 2)), period: 1, is_clean: true)
 }
 
-test "case 2: a stray move isn't clean, though the target is kept" {
+test "a sampler with a stray move isn't clean, though its target is kept" {
   expect_verdict(ladder((0, 1)), period: 1, is_clean: true)
   expect_verdict(ladder((1, 2)), period: 1, is_clean: false)
 }
 
-test "case 3: a ring is clean once it can stay put" {
+test "a one-way ring is clean once it can stay put" {
   expect_verdict(turns(each((1, 1), (5, 5))), period: 3, is_clean: false)
   expect_verdict(turns((1, 2)), period: 1, is_clean: true)
 }
 
-test "case 4: there's no period if a state can't be reached" {
+test "there's no period if a state can't be reached" {
   expect_verdict(refused_flip(), period: none, is_clean: false)
 }
 
-test "case 5: a move to the same state is a trip of length 1" {
+test "a move to the same state is a round trip of length 1" {
   expect_verdict(drift(100, _ => (49, 51)), period: 1, is_clean: false)
 }
 
-test "case 6: a sampler is clean with its Hastings acceptance" {
+test "a sampler that just misses its target is clean with its Hastings acceptance" {
   expect_verdict(near_twins((1, 1)), period: 1, is_clean: false)
   expect_verdict(near_twins((1 << 62, (1 << 62) + 1)), period: 1, is_clean: true)
 }

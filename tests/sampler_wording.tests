@@ -5,7 +5,7 @@ import ./helpers/samplers {
 }
 import ./helpers/searches { Drawn }
 
-test "case 1: the text gives both reasons, and equal gaps are in the states' order" {
+test "the text gives both a missed target and a period as faults, and equal gaps in order" {
   expect "{line_of_four((1, 1)).report()}" == """
     Faults found in 4 states. The best cost is 0.
     FAULT: The target isn't kept, since the flow into some state differs from the flow out.
@@ -25,7 +25,7 @@ test "case 1: the text gives both reasons, and equal gaps are in the states' ord
     """
 }
 
-test "case 2: a stray move is the only reason" {
+test "the text gives a stray move as the only fault of a sampler that keeps its target" {
   expect ladder((1, 2)).report().describe(state => "s{state}", examples: 2) == """
     Faults found in 3 states. The best cost is 0.
     FAULT: A move leads to an invalid state.
@@ -44,7 +44,7 @@ test "case 2: a stray move is the only reason" {
     """
 }
 
-test "case 3: a clean sampler's unbalanced pairs are said to cancel out" {
+test "a clean sampler's unbalanced pairs are said to cancel out" {
   expect turns((1, 2)).report().describe(state => "s{state}", examples: 1) == """
     No faults in 3 states. The best cost is 0.
     The target is kept.
@@ -61,7 +61,7 @@ test "case 3: a clean sampler's unbalanced pairs are said to cancel out" {
     """
 }
 
-test "case 4: the text says why there's no period and there are no shares" {
+test "the text says why there's no period and there are no shares" {
   expect "{refused_flip().report()}" == """
     Faults found in 2 states. The best cost is 0.
     FAULT: A move claims a wrong cost.
@@ -81,14 +81,14 @@ test "case 4: the text says why there's no period and there are no shares" {
     """
 }
 
-test "case 5: the largest gap comes first" {
+test "the share that's furthest from its target comes first" {
   expect "{drift(100, _ => (49, 51)).report()}".contains("""
     Long-run shares (100)
       99 has 0.039946950, and its target is 0.010000000
     """)
 }
 
-test "case 6: a distance that's too small to show isn't written as none" {
+test "a distance that's too small to show isn't written as none" {
   page = "{near_twins((1, 1)).report()}"
   expect page.contains("distance from the target is under 0.000000001.")
   expect page.contains("1 -> 0 has flow 4611686018427387905/18446744073709551618, and back has")
@@ -136,7 +136,7 @@ test "small gaps that are equal are in the states' order" {
     """)
 }
 
-test "that's so wherever an acceptance is cut off, and whichever state is heavier" {
+test "equal gaps are in order wherever an acceptance is cut off, and whichever state is heavier" {
   (weight, whole) = (each(3, 7, 999, 30_001), Int(10).pow(each(2..=18)))
   if weight > whole { return }
   page = "{lopsided(each([weight, 1], [1, weight]), (whole / weight, whole)).report()}"
@@ -336,6 +336,6 @@ test "a sampler's page says what was found" (drawn: Drawn, odds: Odds, loops: Lo
   expect_true_page(loops.sampler())
 }
 
-test "so does a larger sampler's" (larger: Larger, odds: Odds) {
+test "a larger sampler's page says what was found" (larger: Larger, odds: Odds) {
   expect_true_page(odds.sampler(larger.search()))
 }

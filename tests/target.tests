@@ -11,28 +11,28 @@ fn expect_blame(sampler: Sampler, keeps_target: Bool, faulty: List<Text>) {
   expect report.keeps_target == keeps_target and report.faulty_kinds() == faulty
 }
 
-test "case 1: both kinds are blamed until the ends accept half" {
+test "both kinds of step along a line are blamed until its ends accept half their moves" {
   expect_blame(line_of_four((1, 1)), keeps_target: false, faulty: ["right", "left"])
   expect_blame(line_of_four((1, 2)), keeps_target: true, faulty: [])
 }
 
-test "case 2: a stray move is its kind's fault, but counts as staying put" {
+test "a stray move is its kind's fault, but counts as staying put" {
   expect_blame(ladder((0, 1)), keeps_target: true, faulty: [])
   expect_blame(ladder((1, 2)), keeps_target: true, faulty: ["up"])
 }
 
-test "case 3: unbalanced pairs that cancel out are nobody's fault" {
+test "unbalanced pairs that cancel out are nobody's fault" {
   expect_blame(turns(each((1, 1), (1, 2))), keeps_target: true, faulty: [])
 }
 
-test "case 4: a move that's never accepted still counts among its kind's" {
+test "a move that's never accepted still counts among its kind's" {
   report = refused_flip().report()
   expect not report.keeps_target
   expect report.kinds
     == [SamplerKind { name: "flip", moves: 2, wrong_costs: 1, unbalanced_pairs: 1 }]
 }
 
-test "case 6: a target is missed by one part in 2^62" {
+test "a target that's missed by one part in 2^62 isn't kept" {
   expect_blame(near_twins((1, 1)), keeps_target: false, faulty: ["flip"])
   expect_blame(near_twins((1 << 62, (1 << 62) + 1)), keeps_target: true, faulty: [])
 }

@@ -124,7 +124,8 @@ pub fn Sampler.is_connected(self) -> Bool {
   @accepted().reach((_, _) => true).all(row => not row.has(false))
 }
 
-// The ticket's case 1. The moves from the two ends have the acceptance `at_ends`.
+// Four states of equal weight that step left or right. Each end has only one move, so it sends too
+// much unless its acceptance `at_ends` is 1/2.
 pub fn line_of_four(at_ends: (Int, Int)) -> Sampler {
   var sampler = Sampler([1, 1, 1, 1])
   for from in 0..4 {
@@ -136,7 +137,8 @@ pub fn line_of_four(at_ends: (Int, Int)) -> Sampler {
   sampler
 }
 
-// The ticket's case 2. The move up from the last state has the acceptance `past_top`.
+// A correct Metropolis sampler on three rungs, each half as likely as the one below. The move up
+// from the top leads outside the states, so it strays unless its acceptance `past_top` is 0.
 pub fn ladder(past_top: (Int, Int)) -> Sampler {
   var sampler = Sampler([4, 2, 1])
   sampler.search.costs = [0, 1, 2]
@@ -148,14 +150,16 @@ pub fn ladder(past_top: (Int, Int)) -> Sampler {
   sampler
 }
 
-// The ticket's case 3.
+// A one-way ring of three. No pair balances, but the target is kept. Its period is 3 if every turn
+// is accepted.
 pub fn turns(accept: (Int, Int)) -> Sampler {
   var sampler = Sampler([1, 1, 1])
   for from in 0..3 { sampler.add("turn", from, (from + 1) % 3, accept: accept) }
   sampler
 }
 
-// The ticket's case 4.
+// Two states, where the flip from state 0 is never accepted and claims a wrong cost. So state 1
+// can't be reached.
 pub fn refused_flip() -> Sampler {
   var sampler = Sampler([1, 1])
   sampler.search.costs = [0, 1]
@@ -178,7 +182,8 @@ pub fn drift(count: Size, weights: fn(Int) -> (Int, Int)) -> Sampler {
   sampler
 }
 
-// The ticket's case 6. The flip from state 1 has the acceptance `back`.
+// Two states that flip or rest, whose target weights are 2^62 and one more. No float tells those
+// apart. The flip from state 1 has the acceptance `back`.
 pub fn near_twins(back: (Int, Int)) -> Sampler {
   var sampler = Sampler([1 << 62, (1 << 62) + 1])
   for from in 0..2 {
