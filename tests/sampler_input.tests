@@ -1,31 +1,27 @@
 import moveaudit { Acceptance, SamplerMove, SamplerProblem, audit_sampler }
 import ./helpers/larger { Larger }
-import ./helpers/samplers { Odds, Sampler, ladder, refused_flip }
+import ./helpers/samplers { Odds, Sampler, flips, ladder, refused_flip }
 import ./helpers/searches { Drawn }
 
-fn flips(target: Int, accept: (Int, Int), weight: Int = 1) -> Sampler {
-  var sampler = Sampler([1, target])
-  sampler.add("flip", 0, 1)
-  sampler.add("flip", 1, 0, weight, accept)
-  sampler
-}
-
 test "a target weight under 1 is refused" {
-  expect flips(each(0, -1, Int.min_value()), (1, 1)).report() fails :bad_target_weight(1)
+  expect flips([1, each(0, -1, Int.min_value())]).report() fails :bad_target_weight(1)
 }
 
 test "an acceptance that isn't a chance is refused" {
   accept = each((3, 2), (-1, 2), (0, 0), (1, 0), (-1, -2), (0, -1))
-  expect flips(1, accept).report() fails :bad_acceptance(1)
+  expect flips([1, 1], back: accept).report() fails :bad_acceptance(1)
 }
 
 test "any acceptance from 0 to 1 is allowed, and any target weight from 1 up" {
   most = Int.max_value()
-  expect flips(each(1, most), each((0, 1), (2, 4), (7, 7), (most, most))).report() succeeds
+  accept = each((0, 1), (2, 4), (7, 7), (most, most))
+  expect flips([1, each(1, most)], back: accept).report() succeeds
 }
 
 test "the acceptance of a move that's never proposed isn't checked" {
-  expect flips(1, (3, 0), weight: 0).report() succeeds
+  var sampler = flips([1, 1], back: (3, 0))
+  sampler.search.moves[1][0].weight = 0
+  expect sampler.report() succeeds
 }
 
 test "a move has to have a valid acceptance even if it goes nowhere" {
@@ -37,9 +33,12 @@ test "a move has to have a valid acceptance even if it goes nowhere" {
 test "a sampler is refused for whatever a plain search is" {
   expect Sampler([]).report() fails :no_states
   expect audit_sampler([7, 7], _ => 0, _ => 1, _ => []) fails :repeated_state(1)
-  expect flips(1, (1, 1), weight: -1).report() fails :negative_weight(1)
 
-  var heavy = flips(1, (1, 1))
+  var negative = flips([1, 1])
+  negative.search.moves[1][0].weight = -1
+  expect negative.report() fails :negative_weight(1)
+
+  var heavy = flips([1, 1])
   heavy.add("flip", 1, 0, weight: Int.max_value(), accept: (0, 1))
   expect heavy.report() fails :too_much_weight(1)
 }

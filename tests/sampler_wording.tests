@@ -1,7 +1,7 @@
 import moveaudit { SamplerReport, UnbalancedPair }
 import ./helpers/larger { Larger }
 import ./helpers/samplers {
-  Loops, Odds, Sampler, drift, ladder, line_of_four, near_twins, refused_flip, turns,
+  Loops, Odds, Sampler, drift, flips, ladder, line_of_four, near_twins, refused_flip, turns,
 }
 import ./helpers/searches { Drawn }
 
@@ -118,18 +118,8 @@ test "a tiny share that's far out comes before large ones that only rounding mov
     """)
 }
 
-// Two states that flip, where the heavier one's flip is accepted with `accept`.
-fn lopsided(targets: [Int], accept: (Int, Int)) -> Sampler {
-  var sampler = Sampler(targets)
-  for from in 0..2 {
-    sampler.add("flip", from, 1 - from, accept: if targets[from] > 1 { accept } else { (1, 1) })
-  }
-
-  sampler
-}
-
 test "small gaps that are equal are in the states' order" {
-  expect "{lopsided([3, 1], (33333, 100000)).report()}".ends_with("""
+  expect "{flips([3, 1], there: (33333, 100000)).report()}".ends_with("""
     Long-run shares (2)
       0 has 0.750001875, and its target is 0.750000000
       1 has 0.249998125, and its target is 0.250000000
@@ -139,8 +129,9 @@ test "small gaps that are equal are in the states' order" {
 test "equal gaps are in order wherever an acceptance is cut off, and whichever state is heavier" {
   (weight, whole) = (each(3, 7, 999, 30_001), Int(10).pow(each(2..=18)))
   if weight > whole { return }
-  page = "{lopsided(each([weight, 1], [1, weight]), (whole / weight, whole)).report()}"
-  expect page.contains("Long-run shares (2)\n  0 has ")
+  accept = (whole / weight, whole)
+  sampler = each(flips([weight, 1], there: accept), flips([1, weight], back: accept))
+  expect "{sampler.report()}".contains("Long-run shares (2)\n  0 has ")
 }
 
 test "the text says when there were too many states to work out the shares" {
@@ -154,18 +145,10 @@ test "the text says when there were too many states to work out the shares" {
 const removal_warning =
   "Removing a kind can spoil the target or the period, so audit again without it."
 
-fn flips(has_stay: Bool) -> Sampler {
-  var sampler = Sampler([1, 1])
-  for from in 0..2 {
-    sampler.add("flip", from, 1 - from)
-    if has_stay { sampler.add("stay", from, from) }
-  }
-
-  sampler
-}
-
 test "the text warns of removing a kind that the period needs" {
-  report = flips(has_stay: true).report()
+  var sampler = flips([1, 1])
+  for state in 0..2 { sampler.add("stay", state, state) }
+  report = sampler.report()
   expect report.is_clean()
   expect "{report}".ends_with("""
     Each unnecessary by itself: stay
@@ -173,13 +156,13 @@ test "the text warns of removing a kind that the period needs" {
     Removing a kind can spoil the target or the period, so audit again without it.
     """)
 
-  without = flips(has_stay: false).report()
+  without = flips([1, 1]).report()
   expect without.period == 2 and without.unnecessary_kinds.is_empty()
   for words in ["Each unnecessary", "Removable together", removal_warning] {
     expect not "{without}".contains(words)
   }
 
-  expect "{flips(has_stay: true).search.report()}".ends_with("\nRemovable together: stay")
+  expect "{sampler.search.report()}".ends_with("\nRemovable together: stay")
 }
 
 fn line_of_three(has_rests: Bool) -> Sampler {

@@ -158,6 +158,15 @@ pub fn turns(accept: (Int, Int)) -> Sampler {
   sampler
 }
 
+// Two states, each with a flip to the other. State 0's has the acceptance `there`, and state 1's
+// has `back`.
+pub fn flips(targets: [Int], there: (Int, Int) = (1, 1), back: (Int, Int) = (1, 1)) -> Sampler {
+  var sampler = Sampler(targets)
+  sampler.add("flip", 0, 1, accept: there)
+  sampler.add("flip", 1, 0, accept: back)
+  sampler
+}
+
 // Two states, where the flip from state 0 is never accepted and claims a wrong cost. So state 1
 // can't be reached.
 pub fn refused_flip() -> Sampler {
@@ -185,12 +194,8 @@ pub fn drift(count: Size, weights: fn(Int) -> (Int, Int)) -> Sampler {
 // Two states that flip or rest, whose target weights are 2^62 and one more. No float tells those
 // apart. The flip from state 1 has the acceptance `back`.
 pub fn near_twins(back: (Int, Int)) -> Sampler {
-  var sampler = Sampler([1 << 62, (1 << 62) + 1])
-  for from in 0..2 {
-    sampler.add("flip", from, 1 - from, accept: if from == 1 { back } else { (1, 1) })
-    sampler.add("rest", from, from)
-  }
-
+  var sampler = flips([1 << 62, (1 << 62) + 1], back: back)
+  for state in 0..2 { sampler.add("rest", state, state) }
   sampler
 }
 
