@@ -3,6 +3,7 @@
 import random
 
 import ./helpers/exact { Exact }
+import ./helpers/reading { lines_under }
 import ./helpers/samplers { Sampler, drift }
 
 // A Metropolis sampler on a ring, whose acceptances are cut off after some decimal places. Its
@@ -26,9 +27,9 @@ fn cut_off_ring(seed: u64) -> Sampler {
 
 fn states_shown(sampler: Sampler) -> List<Int> {
   page = sampler.report().describe(state => "{state}", examples: 9999)
-  page.lines()
-    .filter(line => line.contains(", and its target is "))
-    .map(line => line.trim().cut(' ').0.to_int() else panic("it's a state"))
+  lines = lines_under(page, "Long-run shares")
+  expect lines.all(line => line.contains(", and its target is "))
+  lines.map(line => line.cut(' ').0.to_int() else panic("it's a state"))
 }
 
 fn distance(a: Exact, b: Exact) -> Exact {

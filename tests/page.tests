@@ -4,23 +4,8 @@ import json
 
 import moveaudit { Group, Report }
 import ./helpers/larger { Larger }
+import ./helpers/reading { Section, lines_under, sections_of }
 import ./helpers/searches { Drawn, Search }
-
-// A line at the margin, and the indented lines under it.
-data Section { heading: Text, lines: List<Text> = [] }
-
-fn sections_of(page: Str) -> List<Section> {
-  var sections = List<Section>()
-  for line in page.lines() {
-    if line.strip_prefix("  ") is some(finding) {
-      sections[sections.size - 1].lines.push(finding)
-    } else {
-      sections.push(Section { heading: line })
-    }
-  }
-
-  sections
-}
 
 // Splits off the kind that `text` begins with. It's in quotes, or else it runs up to a comma or a
 // colon, and a reader can't see any spaces around it.
@@ -241,8 +226,7 @@ table Scrap  | text: Str {
 
 // The kinds that begin the lines under the heading `title`.
 fn kinds_under(page: Str, title: Str) -> List<Text> {
-  section = sections_of(page).first_where(each => each.heading.starts_with(title)) else return []
-  section.lines.map(line => cut_kind(line).0)
+  lines_under(page, title).map(line => cut_kind(line).0)
 }
 
 test "the page names the right kinds, whatever they're called" (

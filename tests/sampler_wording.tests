@@ -1,5 +1,6 @@
 import moveaudit { SamplerReport, UnbalancedPair }
 import ./helpers/larger { Larger }
+import ./helpers/reading { lines_under }
 import ./helpers/samplers {
   Loops, Odds, Sampler, drift, flips, ladder, line_of_four, near_twins, refused_flip, turns,
 }
@@ -235,14 +236,6 @@ test "the pairs that a forgotten move upsets don't crowd out its own" {
     Unbalanced pairs with nothing proposed back (1)
       4 -> 0 has flow 1/20, and back has 0. Hastings accepts 0, and nothing is proposed back
     """)
-}
-
-// The lines under the heading that begins with `title`.
-fn lines_under(page: Str, title: Str) -> List<Text> {
-  lines = page.lines()
-  first = (lines.find_where(line => line.starts_with(title)) else return []) + 1
-  count = lines[first..].find_where(line => not line.starts_with("  ")) else lines.size - first
-  lines[first..first + count].map(line => "{line.trim()}")
 }
 
 // The heading that a pair belongs under, going by the sampler's own moves.
