@@ -3,7 +3,7 @@
 import random
 
 import moveaudit { Acceptance, BigFraction, SamplerMove, SamplerReport, audit_sampler }
-import ./helpers/samplers { Odds, Sampler }
+import ./helpers/samplers { Odds, Sampler, flips }
 import ./helpers/searches { Drawn }
 
 const readme: [u8] = embed "../README.md"
@@ -126,24 +126,63 @@ fn as_acceptance(fraction: BigFraction) -> Acceptance? {
   Acceptance(try fraction.numerator.to_int(), try fraction.denominator.to_int())
 }
 
-test "a sampler that's given its Hastings acceptances balances" (drawn: Drawn, odds: Odds) {
-  // With huge target weights they wouldn't fit in an Int.
-  var sampler = Odds { ..odds, targets: :few }.sampler(drawn.search())
-  for pair in sampler.report().unbalanced_pairs {
+// The same sampler, where the moves of each unbalanced pair have their Hastings acceptances.
+fn with_hastings(take sampler: Sampler) -> Sampler {
+  var mended = sampler
+  for pair in mended.report().unbalanced_pairs {
     for (from, to, hastings) in [
       (pair.from, pair.to, some(pair.forward_hastings)),
       (pair.to, pair.from, pair.reverse_hastings),
     ] {
-      for index, move in sampler.search.moves[from] {
+      for index, move in mended.search.moves[from] {
         if move.to == to and hastings is some(fraction) {
-          sampler.acceptances[from][index] = as_acceptance(fraction) else panic("it's small")
+          mended.acceptances[from][index] = as_acceptance(fraction) else panic("it's small")
         }
       }
     }
   }
 
-  report = sampler.report()
+  mended
+}
+
+test "a sampler that's given its Hastings acceptances balances" (drawn: Drawn, odds: Odds) {
+  // With huge target weights they wouldn't fit in an Int.
+  report = with_hastings(Odds { ..odds, targets: :few }.sampler(drawn.search())).report()
   expect report.unbalanced_pairs.is_empty() and report.keeps_target
+}
+
+fn expect_shares(report: SamplerReport<Int>, shares: [F64]) {
+  :found(visits) = report.long_run else panic("it has long-run shares")
+  expect visits.shares.size == shares.size
+  for at, share in visits.shares { expect (share.to_float() - shares[at]).abs() < 1e-9 }
+}
+
+test "Hastings acceptances stop all the moves of a one-way ring" {
+  var ring = Sampler([1, 1, 1])
+  for from, below in [3, 2, 2] { ring.add("turn", from, (from + 1) % 3, accept: (1, below)) }
+  before = ring.report()
+  expect_shares(before, [3.0 / 7.0, 2.0 / 7.0, 2.0 / 7.0])
+  expect before.unbalanced_pairs.size == 3
+  for pair in before.unbalanced_pairs {
+    expect pair.forward_hastings == BigFraction(0, 1) and pair.reverse_hastings is none
+  }
+
+  after = with_hastings(ring).report()
+  expect after.keeps_target and after.faulty_kinds().is_empty()
+  expect after.islands.size == 3 and after.period is none and not after.is_clean()
+}
+
+test "Hastings acceptances leave two states that flip with a period of 2" {
+  sampler = flips([1, 1], there: (1, 2), back: (1, 3))
+  before = sampler.report()
+  expect_shares(before, [0.4, 0.6])
+  expect "{before}".contains("""
+    Unbalanced pairs (1)
+      0 -> 1 has flow 1/4, and back has 1/6. Hastings accepts 1, and 1 back
+    """)
+
+  after = with_hastings(sampler).report()
+  expect after.keeps_target and after.period == 2 and not after.is_clean()
 }
 
 test "a Hastings acceptance can be too large to give back" {

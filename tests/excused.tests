@@ -156,6 +156,47 @@ test "a kind is excused by its own name, and not by how the text quotes it" {
   expect not search.report().excusing([`"kick, hard"`]).is_clean()
 }
 
+test "an audit is clean if only an excused restart joins the odd states to the even ones" {
+  var search = Search(List.filled(6, 0))
+  for state in 0..6 {
+    for ahead in [2, 4] { search.one_way("step", state, (state + ahead) % 6) }
+    for to in 0..6 { search.one_way("restart", state, to) }
+  }
+
+  judged = search.report().excusing(["restart"])
+  expect judged.is_clean()
+  expect "{judged}" == """
+    No faults in 6 states. The best cost is 0.
+    Move kinds (2)
+      step: ok, 12 moves
+      restart: ok, 36 moves
+    Each unnecessary by itself: step
+    Removable together: step
+    """
+}
+
+test "the headline finds faults if an excused kind strays, though no kind is marked faulty" {
+  var search = Search([0, 0])
+  search.both_ways("flip", 0, 1)
+  for state in 0..2 {
+    search.moves[state].push(Move { kind: "restart", to: 9, cost_change: 0 })
+  }
+
+  judged = search.report().excusing(["restart"])
+  expect judged.faulty_kinds().is_empty() and not judged.is_clean()
+  expect "{judged}" == """
+    Faults found in 2 states. The best cost is 0.
+    Move kinds (2)
+      flip: ok, 2 moves
+      restart: excused, 2 moves, 2 invalid destinations
+    Moves to invalid states (2)
+      restart: 0 -> 9
+      restart: 1 -> 9
+    Each unnecessary by itself: restart
+    Removable together: restart
+    """
+}
+
 // Neither pattern would build if its type gained a field.
 test "a program that excuses nothing can still list every field of a report and of a kind" {
   Report {

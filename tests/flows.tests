@@ -53,6 +53,13 @@ test "moves to the same state are added together, each with its own acceptance" 
   expect pairs(sampler).is_empty()
 }
 
+test "one state's unbalanced pairs are in the order of its moves" {
+  var sampler = Sampler([1, 1, 1])
+  sampler.add("out", 0, 2)
+  sampler.add("out", 0, 1, weight: 2)
+  expect pairs(sampler) == ["0 2: 1/9 0, 0 none", "0 1: 2/9 0, 0 none"]
+}
+
 fn plain_hastings(sampler: Sampler, a: Int, b: Int) -> Text {
   (there, back) = (sampler.search.chance(a, b), sampler.search.chance(b, a))
   if there.0 == 0 { return "none" }

@@ -119,6 +119,15 @@ test "a tiny share that's far out comes before large ones that only rounding mov
     """)
 }
 
+test "a tiny share that's far out comes first, even if a large one's gap is equal" {
+  heavy = Int(10).pow(18)
+  expect "{flips([heavy, 1], there: (1, 2 * heavy)).report()}".ends_with("""
+    Long-run shares (2)
+      1 has 5.00000e-19, and its target is 1.00000e-18
+      0 has 1.000000000, and its target is 1.000000000
+    """)
+}
+
 test "small gaps that are equal are in the states' order" {
   expect "{flips([3, 1], there: (33333, 100000)).report()}".ends_with("""
     Long-run shares (2)
@@ -164,6 +173,28 @@ test "the text warns of removing a kind that the period needs" {
   }
 
   expect "{sampler.search.report()}".ends_with("\nRemovable together: stay")
+}
+
+test "the text warns of removing even a kind that's never proposed" {
+  var sampler = Sampler([1, 1])
+  for from in 0..2 {
+    sampler.add("flip,once", from, 1 - from, accept: (1, 2))
+    sampler.add("off", from, from, weight: 0)
+  }
+
+  report = sampler.report()
+  expect report.is_clean()
+  expect "{report}".ends_with("""
+    Move kinds (2)
+      "flip,once": ok, 2 moves
+      off: ok, 0 moves
+    Long-run shares (2)
+      0 has 0.500000000, and its target is 0.500000000
+      1 has 0.500000000, and its target is 0.500000000
+    Each unnecessary by itself: off
+    Removable together: off
+    Removing a kind can spoil the target or the period, so audit again without it.
+    """)
 }
 
 fn line_of_three(has_rests: Bool) -> Sampler {

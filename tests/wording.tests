@@ -47,6 +47,17 @@ test "each finding has a heading, and says how many examples were left out" {
     """
 }
 
+test "one state's uneven pairs are in the order of its moves" {
+  var search = Search([0, 0, 0])
+  search.one_way("out", 0, 2)
+  search.one_way("out", 0, 1, weight: 2)
+  expect "{search.report()}".contains("""
+    Uneven proposals (2)
+      0 -> 2 has chance 1/3, and back has 0
+      0 -> 1 has chance 2/3, and back has 0
+    """)
+}
+
 test "a tiny bias isn't written as none" {
   var search = Search([0, 0])
   search.both_ways("flip", 0, 1)
