@@ -11,14 +11,15 @@ import ./src/fraction
 import ./src/harm
 import ./src/kinds
 import ./src/landscape
+import ./src/lists
 import ./src/long_run
 import ./src/move_graph
 import ./src/period
-import ./src/proposals
+import ./src/proposals { missing_reversals_of, proposals_of, uneven_pairs_of }
 import ./src/ratio
 import ./src/removal
 import ./src/report
-import ./src/sampler
+import ./src/sampler { Sampler }
 import ./src/sampler_kinds
 import ./src/sampler_report
 import ./src/share
@@ -104,15 +105,15 @@ pub fn audit<State: Key + Copy + Owned, E>(
   }
 
   (graph, stray_moves) = move_graph.build(states, cost, moves)
-  chances = proposals.proposals_of(graph)
+  proposals = proposals_of(graph)
   wrong_costs = costs.wrong_costs(graph)
-  missing_reversals = proposals.missing_reversals(graph, chances)
-  uneven_pairs = proposals.uneven_pairs(graph, chances)
+  missing_reversals = missing_reversals_of(graph, proposals)
+  uneven_pairs = uneven_pairs_of(graph, proposals)
   biased_states = bias.biased_states(states.size, uneven_pairs)
   (islands, unreachable, dead_ends) = landscape.separate_groups(graph)
   traps = landscape.traps(graph)
   unnecessary = removal.unnecessary_kinds(graph)
-  summaries = kinds.summaries(graph, chances, wrong_costs, stray_moves, missing_reversals)
+  summaries = kinds.summaries(graph, proposals, wrong_costs, stray_moves, missing_reversals)
   proof harm.counts_show_faults(graph, summaries, wrong_costs, stray_moves, missing_reversals)
   proof harm.no_findings(graph, wrong_costs, missing_reversals, uneven_pairs)
   proof harm.one_island_without_dead_ends(graph, islands, dead_ends)
@@ -154,21 +155,21 @@ pub fn audit_sampler<State: Key + Copy + Owned, E>(
       and is_true_of_sampler(built, built.accepted(), result)
   }
 
-  (chain, stray_moves) = sampler.build(states, cost, target_weight, moves)
-  wrong_costs = costs.wrong_costs(chain.proposed)
-  unbalanced_pairs = balance.unbalanced_pairs(chain)
-  keeps_target = target.keeps_target(chain, unbalanced_pairs)
+  (sampler, stray_moves) = sampler.build(states, cost, target_weight, moves)
+  wrong_costs = costs.wrong_costs(sampler.proposed)
+  unbalanced_pairs = balance.unbalanced_pairs(sampler)
+  keeps_target = target.keeps_target(sampler, unbalanced_pairs)
   harmful_pairs: [UnbalancedPair] = if keeps_target { [] } else { unbalanced_pairs }
-  summaries = sampler_kinds.summaries(chain, wrong_costs, stray_moves, harmful_pairs)
-  graph = chain.accepted()
+  summaries = sampler_kinds.summaries(sampler, wrong_costs, stray_moves, harmful_pairs)
+  graph = sampler.accepted()
   (islands, unreachable, dead_ends) = landscape.separate_groups(graph)
   is_connected = landscape.is_one_circle(islands, dead_ends)
   traps = landscape.traps(graph)
   unnecessary = removal.unnecessary_kinds(graph)
   proof harm.one_island_without_dead_ends(graph, islands, dead_ends)
   proof harm.traps_can_be_trusted(graph, traps)
-  prove if is_connected { period.can_all_return(chain) } by {
-    period.routes_are_walks(chain, graph)
+  prove if is_connected { period.can_all_return(sampler) } by {
+    period.routes_are_walks(sampler, graph)
   }
 
   SamplerReport {
@@ -179,8 +180,8 @@ pub fn audit_sampler<State: Key + Copy + Owned, E>(
     stray_moves,
     unbalanced_pairs,
     keeps_target,
-    period: if is_connected { period.period_of(chain) } else { none },
-    long_run: long_run.long_run_of(chain, is_connected, keeps_target),
+    period: if is_connected { period.period_of(sampler) } else { none },
+    long_run: long_run.long_run_of(sampler, is_connected, keeps_target),
     islands,
     unreachable,
     dead_ends,
@@ -204,9 +205,9 @@ spec fn is_true_of<State>(graph: move_graph.MoveGraph, found: Report<State>) -> 
     and landscape.lists_dead_ends(graph, found.dead_ends)
     and landscape.lists_traps(graph, found.traps)
     and removal.lists_unnecessary(graph, found.unnecessary_kinds)
-    and not move_graph.has_repeat(found.unnecessary_kinds)
+    and not lists.has_repeat(found.unnecessary_kinds)
     and removal.are_removable_together(graph, found.removable_together)
-    and not move_graph.has_repeat(found.removable_together)
+    and not lists.has_repeat(found.removable_together)
 }
 
 // The verdicts and the traps mean what a user takes them to mean.
@@ -235,18 +236,18 @@ spec fn has_true_routes<State>(graph: move_graph.MoveGraph, found: SamplerReport
 
 // What's proved of the rest of a sampler's report, and its verdict.
 spec fn is_true_of_sampler<State>(
-  chain: sampler.Sampler,
+  sampler: Sampler,
   graph: move_graph.MoveGraph,
   found: SamplerReport<State>,
 ) -> Bool {
   has_no_fault = found.wrong_costs.is_empty() and found.stray_moves.is_empty()
-  settles = harm.is_connected(graph) and crowd.is_target_kept(chain) and found.period == 1
-  chain.is_accepted(graph)
-    and costs.lists_wrong_costs(chain.proposed, found.wrong_costs)
+  settles = harm.is_connected(graph) and crowd.is_target_kept(sampler) and found.period == 1
+  sampler.is_accepted(graph)
+    and costs.lists_wrong_costs(sampler.proposed, found.wrong_costs)
     and costs.has_each_once(found.wrong_costs)
-    and balance.lists_unbalanced_pairs(chain, found.unbalanced_pairs)
-    and found.keeps_target == crowd.is_target_kept(chain)
+    and balance.lists_unbalanced_pairs(sampler, found.unbalanced_pairs)
+    and found.keeps_target == crowd.is_target_kept(sampler)
     and (found.period is not none) == harm.is_connected(graph)
-    and (if found.period is some(length) { period.is_period(chain, length) })
+    and (if found.period is some(length) { period.is_period(sampler, length) })
     and found.is_clean() == (has_no_fault and settles)
 }

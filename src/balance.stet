@@ -4,7 +4,7 @@ import big { Integer }
 
 import ./crowd { crowd_of, flow }
 import ./flows { are_flows_from, flows_by_kind, flows_from }
-import ./proposals { Proposal, are_proposals_of, out_of, weight_among }
+import ./proposals { Proposal, are_proposals_of, out_of, proposals_of, weight_among }
 import ./ratio { BigFraction, Ratio, Scale }
 import ./sampler { Sampler }
 
@@ -24,8 +24,8 @@ pub fn unbalanced_pairs(sampler: Sampler) -> List<UnbalancedPair> {
   claim lists_unbalanced_pairs(sampler, result)
 
   total = sampler.total_target()
-  offers = proposals.proposals_of(sampler.proposed)
-  flows = List.filled_by(offers.size, from => flows_from(sampler, total, from))
+  proposals = proposals_of(sampler.proposed)
+  flows = List.filled_by(proposals.size, from => flows_from(sampler, total, from))
   prove every from, outflows in flows { are_flows_from(sampler, from, outflows) }
   no_flow = Ratio.zero()
   spec all = Scale { parts: crowd_of(sampler) }
@@ -53,8 +53,8 @@ pub fn unbalanced_pairs(sampler: Sampler) -> List<UnbalancedPair> {
         to,
         forward: forward.in_lowest_terms(),
         reverse: back.in_lowest_terms(),
-        forward_hastings: hastings(sampler, offers, from, to) else panic("a flow is proposed"),
-        reverse_hastings: hastings(sampler, offers, to, from),
+        forward_hastings: hastings(sampler, proposals, from, to) else panic("a flow is proposed"),
+        reverse_hastings: hastings(sampler, proposals, to, from),
       }
 
       prove is_true_pair(sampler, pair)
@@ -91,26 +91,28 @@ pub fn count_by_kind(sampler: Sampler, pairs: [UnbalancedPair]) -> List<Int> {
 }
 
 // The Hastings acceptance of a step from `from` to `to`, or none if that's never proposed.
-fn hastings(sampler: Sampler, offers: [Proposal], from: Size, to: Size) -> BigFraction? {
-  spec are_offers =
-    are_proposals_of(sampler.proposed, offers) and from < offers.size and to < offers.size
-  claim if are_offers { is_hastings(sampler, from, to, result) }
+fn hastings(sampler: Sampler, proposals: [Proposal], from: Size, to: Size) -> BigFraction? {
+  spec are_right =
+    are_proposals_of(sampler.proposed, proposals) and from < proposals.size and to < proposals.size
+  claim if are_right { is_hastings(sampler, from, to, result) }
 
-  if offers[from].weight_to(to) == 0 { return none }
-  forward = proposed_flow(sampler, offers, from, to)
-  back = proposed_flow(sampler, offers, to, from)
+  if proposals[from].weight_to(to) == 0 { return none }
+  forward = proposed_flow(sampler, proposals, from, to)
+  back = proposed_flow(sampler, proposals, to, from)
   acceptance = Ratio(if back.compare(forward) < 0 { back } else { forward }, forward)
   acceptance.in_lowest_terms()
 }
 
 // A state's target weight times its chance of proposing `to`, over the product of the two states'
 // total weights.
-fn proposed_flow(sampler: Sampler, offers: [Proposal], from: Size, to: Size) -> Integer {
-  claim if are_proposals_of(sampler.proposed, offers) and from < offers.size and to < offers.size {
+fn proposed_flow(sampler: Sampler, proposals: [Proposal], from: Size, to: Size) -> Integer {
+  claim if are_proposals_of(sampler.proposed, proposals)
+      and from < proposals.size
+      and to < proposals.size {
     result.value() == appeal(sampler, from, to)
   }
 
-  share = i128(offers[from].weight_to(to)) * offers[to].total
+  share = i128(proposals[from].weight_to(to)) * proposals[to].total
   Integer.from_i128(share).mul_int(sampler.target_weights[from])
 }
 

@@ -9,7 +9,7 @@ import ./landscape {
   Group, costs_never_rise, is_best_cost, is_listed, lists_dead_ends, lists_islands, lists_traps,
   has_state,
 }
-import ./move_graph { MoveGraph, StrayMove, has_repeat }
+import ./move_graph { MoveGraph, StrayMove }
 import ./proposals {
   MissingReversal, UnevenPair, is_one_way, lists_missing_reversals, lists_uneven_pairs,
 }

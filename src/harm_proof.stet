@@ -2,6 +2,8 @@
 
 part of harm
 
+import ./lists
+
 pub proof fn no_findings(
   graph: MoveGraph,
   wrong: [WrongCost],
@@ -21,7 +23,7 @@ pub proof fn counts_show_faults<State>(
   strays: [StrayMove<State>],
   missing: [MissingReversal],
 ) {
-  require not has_repeat(graph.kinds),
+  require not lists.has_repeat(graph.kinds),
     lists_wrong_costs(graph, wrong),
     lists_missing_reversals(graph, missing),
     are_summaries(graph, kinds, wrong, strays, missing)

@@ -2,32 +2,32 @@
 
 part of landscape
 
-spec fn has_steps_before(moves: MoveGraph, way: Way, steps: [Step], end: Int) -> Bool {
+spec fn has_steps_before(graph: MoveGraph, way: Way, steps: [Step], end: Int) -> Bool {
   every from in 0..end {
-    every to in 0..moves.nodes.size {
-      if has_step(moves, way, from, to) { steps.has((from, to)) }
+    every to in 0..graph.nodes.size {
+      if has_step(graph, way, from, to) { steps.has((from, to)) }
     }
   }
 }
 
 // Whether two states have the same label exactly if they reach each other.
-spec fn are_labels(moves: MoveGraph, way: Way, circles: Circles) -> Bool {
-  circles.labels.size == moves.nodes.size
+spec fn are_labels(graph: MoveGraph, way: Way, circles: Circles) -> Bool {
+  circles.labels.size == graph.nodes.size
     and (every label in circles.labels { label < circles.count })
-    and every a in 0..moves.nodes.size {
-      every b in 0..moves.nodes.size {
-        (circles.labels[a] == circles.labels[b]) == are_mutual(moves, way, a, b)
+    and every a in 0..graph.nodes.size {
+      every b in 0..graph.nodes.size {
+        (circles.labels[a] == circles.labels[b]) == are_mutual(graph, way, a, b)
       }
     }
 }
 
-proof fn labels_are_true(moves: MoveGraph, way: Way, steps: [Step], circles: Circles) {
-  require has_same_routes(moves, way, steps), are_circles(steps, moves.nodes.size, circles)
-  claim are_labels(moves, way, circles)
+proof fn labels_are_true(graph: MoveGraph, way: Way, steps: [Step], circles: Circles) {
+  require has_same_routes(graph, way, steps), are_circles(steps, graph.nodes.size, circles)
+  claim are_labels(graph, way, circles)
 
-  prove every a in 0..moves.nodes.size {
-    every b in 0..moves.nodes.size {
-      (circles.labels[a] == circles.labels[b]) == are_mutual(moves, way, a, b)
+  prove every a in 0..graph.nodes.size {
+    every b in 0..graph.nodes.size {
+      (circles.labels[a] == circles.labels[b]) == are_mutual(graph, way, a, b)
     }
   } by {
     if reaches(steps, a, b) { labels_never_rise(steps, circles, a, b) }
@@ -35,30 +35,30 @@ proof fn labels_are_true(moves: MoveGraph, way: Way, steps: [Step], circles: Cir
   }
 }
 
-proof fn ways_back_suffice(moves: MoveGraph, steps: [Step], circles: Circles, ways_back: [Step]) {
-  require are_steps_of(moves, :any_move, steps), are_labels(moves, :any_move, circles)
+proof fn ways_back_suffice(graph: MoveGraph, steps: [Step], circles: Circles, ways_back: [Step]) {
+  require are_steps_of(graph, :any_move, steps), are_labels(graph, :any_move, circles)
   require every back in ways_back { steps.has((back.1, back.0)) }
   require every step in steps {
     circles.labels[step.0] == circles.labels[step.1] or ways_back.has((step.1, step.0))
   }
 
-  claim has_same_routes(moves, :either_direction, steps + ways_back)
+  claim has_same_routes(graph, :either_direction, steps + ways_back)
 
   all = steps + ways_back
-  prove has_same_routes(moves, :any_move, steps)
+  prove has_same_routes(graph, :any_move, steps)
 
   // Each step can be undone, by going round its circle or by its own way back.
   prove every step in steps { reaches(all, step.1, step.0) } by {
     if circles.labels[step.0] == circles.labels[step.1] { prove reaches(steps, step.1, step.0) }
   }
 
-  prove every from in 0..moves.nodes.size {
-    every to in 0..moves.nodes.size {
-      if has_step(moves, :either_direction, from, to) { reaches(all, from, to) }
+  prove every from in 0..graph.nodes.size {
+    every to in 0..graph.nodes.size {
+      if has_step(graph, :either_direction, from, to) { reaches(all, from, to) }
     }
   }
 
-  prove every step in all { has_step(moves, :either_direction, step.0, step.1) }
+  prove every step in all { has_step(graph, :either_direction, step.0, step.1) }
 }
 
 spec fn has_exit(steps: [Step], labels: [Size], circle: Int) -> Bool {
@@ -77,16 +77,16 @@ spec fn is_in(labels: [Size], state: Int, circle: Int) -> Bool {
   0 <= state < labels.size and labels[state] == circle
 }
 
-proof fn exits_are_true(moves: MoveGraph, way: Way, steps: [Step], circles: Circles, state: Int) {
-  require are_steps_of(moves, way, steps),
-    are_circles(steps, moves.nodes.size, circles),
-    0 <= state < moves.nodes.size
-  claim has_exit(steps, circles.labels, circles.labels[state]) == can_leave(moves, way, state)
+proof fn exits_are_true(graph: MoveGraph, way: Way, steps: [Step], circles: Circles, state: Int) {
+  require are_steps_of(graph, way, steps),
+    are_circles(steps, graph.nodes.size, circles),
+    0 <= state < graph.nodes.size
+  claim has_exit(steps, circles.labels, circles.labels[state]) == can_leave(graph, way, state)
 
   labels = circles.labels
   prove every other in 0..labels.size {
-    can_reach(moves, way, state, other) == reaches(steps, state, other)
-      and can_reach(moves, way, other, state) == reaches(steps, other, state)
+    can_reach(graph, way, state, other) == reaches(steps, state, other)
+      and can_reach(graph, way, other, state) == reaches(steps, other, state)
   }
 
   if steps.first_where(
@@ -102,16 +102,16 @@ proof fn exits_are_true(moves: MoveGraph, way: Way, steps: [Step], circles: Circ
   }
 }
 
-proof fn entries_are_true(moves: MoveGraph, way: Way, steps: [Step], circles: Circles, state: Int) {
-  require are_steps_of(moves, way, steps),
-    are_circles(steps, moves.nodes.size, circles),
-    0 <= state < moves.nodes.size
-  claim has_entry(steps, circles.labels, circles.labels[state]) == can_enter(moves, way, state)
+proof fn entries_are_true(graph: MoveGraph, way: Way, steps: [Step], circles: Circles, state: Int) {
+  require are_steps_of(graph, way, steps),
+    are_circles(steps, graph.nodes.size, circles),
+    0 <= state < graph.nodes.size
+  claim has_entry(steps, circles.labels, circles.labels[state]) == can_enter(graph, way, state)
 
   labels = circles.labels
   prove every other in 0..labels.size {
-    can_reach(moves, way, state, other) == reaches(steps, state, other)
-      and can_reach(moves, way, other, state) == reaches(steps, other, state)
+    can_reach(graph, way, state, other) == reaches(steps, state, other)
+      and can_reach(graph, way, other, state) == reaches(steps, other, state)
   }
 
   if steps.first_where(
@@ -130,16 +130,16 @@ proof fn entries_are_true(moves: MoveGraph, way: Way, steps: [Step], circles: Ci
   }
 }
 
-pub proof fn costs_never_rise(moves: MoveGraph, start: Int, end: Int) {
-  require 0 <= start < moves.nodes.size,
-    0 <= end < moves.nodes.size,
-    can_reach(moves, :never_uphill, start, end)
-  claim moves.nodes[end].cost <= moves.nodes[start].cost
+pub proof fn costs_never_rise(graph: MoveGraph, start: Int, end: Int) {
+  require 0 <= start < graph.nodes.size,
+    0 <= end < graph.nodes.size,
+    can_reach(graph, :never_uphill, start, end)
+  claim graph.nodes[end].cost <= graph.nodes[start].cost
 
   reach.stays_among(
-    moves,
+    graph,
     :never_uphill,
-    moves.nodes.map(node => node.cost <= moves.nodes[start].cost),
+    graph.nodes.map(node => node.cost <= graph.nodes[start].cost),
     start,
     end,
   )

@@ -1,6 +1,8 @@
 // The move graph, which every check reads. The author's functions are only called here, and from
 // then on a state is known by its position in the author's list.
 
+import ./lists
+
 // One move that the search may propose from some state.
 pub data Move<State> {
   // Moves that have the same kind are judged together, and would be removed together.
@@ -66,7 +68,7 @@ pub fn build<State: Key + Copy + Owned, E>(
   // The graph holds just what the author's functions say.
   claim if succeeds { result.0.nodes.size == states.size }
   claim if succeeds {
-    not has_repeat(result.0.kinds) and are_all_used(result.0.kinds.size, result.0.nodes)
+    not lists.has_repeat(result.0.kinds) and are_all_used(result.0.kinds.size, result.0.nodes)
   }
 
   claim if succeeds {
@@ -266,7 +268,7 @@ pub spec fn are_distinct_strays<State>(strays: [StrayMove<State>], count: Int) -
 }
 
 pub spec fn are_valid_states<State: Equal>(states: [State]) -> Bool {
-  states.size > 0 and not has_repeat(states)
+  states.size > 0 and not lists.has_repeat(states)
 }
 
 pub spec fn has_valid_weights<State>(moves: [Move<State>]) -> Bool {
@@ -338,12 +340,6 @@ spec fn stands_for<State: Equal>(
     } else {
       move.weight == 0 or not states.has(move.to)
     }
-}
-
-pub spec fn has_repeat<State: Equal>(states: [State]) -> Bool {
-  any later in 0..states.size {
-    any earlier in 0..later { states[earlier] == states[later] }
-  }
 }
 
 spec fn are_positions<State: Key>(positions: Map<State, Size>, states: [State]) -> Bool {

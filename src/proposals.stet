@@ -52,7 +52,7 @@ pub fn is_likelier(proposals: [Proposal], from: Size, to: Size) -> Bool {
   i128(forward.weight_to(to)) * back.total > i128(back.weight_to(from)) * forward.total
 }
 
-pub fn missing_reversals(graph: MoveGraph, proposals: [Proposal]) -> List<MissingReversal> {
+pub fn missing_reversals_of(graph: MoveGraph, proposals: [Proposal]) -> List<MissingReversal> {
   proved require are_proposals_of(graph, proposals)
   claim lists_missing_reversals(graph, result)
   claim has_each_move_once(result)
@@ -83,7 +83,7 @@ pub fn missing_reversals(graph: MoveGraph, proposals: [Proposal]) -> List<Missin
   found
 }
 
-pub fn uneven_pairs(graph: MoveGraph, proposals: [Proposal]) -> List<UnevenPair> {
+pub fn uneven_pairs_of(graph: MoveGraph, proposals: [Proposal]) -> List<UnevenPair> {
   proved require are_proposals_of(graph, proposals)
   claim lists_uneven_pairs(graph, result)
   claim has_each_pair_once(result)

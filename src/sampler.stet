@@ -68,7 +68,7 @@ pub fn build<State: Key + Copy + Owned, E>(
   (proposed, outside) = move_graph.build(states, cost, state => {
     offered = moves(state)
     acceptances.push(acceptances_of(offered, acceptances.size))
-    as_proposals(offered)
+    without_acceptances(offered)
   })
 
   strays = outside.filter(move => acceptances[move.from][move.index].numerator > 0)
@@ -87,7 +87,7 @@ fn acceptances_of<State>(moves: [SamplerMove<State>], from: Size) -> List<Chance
   found
 }
 
-fn as_proposals<State: Owned>(take moves: List<SamplerMove<State>>) -> List<Move<State>> {
+fn without_acceptances<State: Owned>(take moves: List<SamplerMove<State>>) -> List<Move<State>> {
   var found = List<Move<State>>()
   for move in take moves {
     SamplerMove { kind, to, cost_change, weight, .. } = take move
