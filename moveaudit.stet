@@ -9,6 +9,7 @@ import ./src/costs
 import ./src/crowd
 import ./src/fraction
 import ./src/harm
+import ./src/input
 import ./src/kinds
 import ./src/landscape
 import ./src/lists
@@ -17,6 +18,7 @@ import ./src/move_graph
 import ./src/period
 import ./src/proposals { missing_reversals_of, proposals_of, uneven_pairs_of }
 import ./src/ratio
+import ./src/recording
 import ./src/removal
 import ./src/report
 import ./src/sampler { Sampler }
@@ -25,12 +27,12 @@ import ./src/sampler_report
 import ./src/share
 import ./src/target
 
-pub type Move<State> = move_graph.Move<State>
-pub type Problem = move_graph.Problem
+pub type Move<State> = input.Move<State>
+pub type Problem = input.Problem
 pub type Report<State> = report.Report<State>
 pub type ExcusedReport<State> = report.ExcusedReport<State>
 pub type KindSummary = kinds.KindSummary
-pub type StrayMove<State> = move_graph.StrayMove<State>
+pub type StrayMove<State> = input.StrayMove<State>
 pub type WrongCost = costs.WrongCost
 pub type MissingReversal = proposals.MissingReversal
 pub type UnevenPair = proposals.UnevenPair
@@ -60,38 +62,38 @@ pub fn audit<State: Key + Copy + Owned, E>(
   moves: fn(State) -> List<Move<State>> fails E,
 ) -> Report<State> fails Problem | E {
   // Valid input is never refused, and no other is accepted.
-  claim if move_graph.are_valid_states(states) and every state in states {
-    cost(state) returns _ and moves(state) returns offered and move_graph.has_valid_weights(offered)
+  claim if recording.are_valid_states(states) and every state in states {
+    cost(state) returns _ and moves(state) returns offered and recording.has_valid_weights(offered)
   } {
     succeeds
   }
 
   claim if succeeds {
-    move_graph.are_valid_states(states) and every state in states {
-      if moves(state) returns offered { move_graph.has_valid_weights(offered) }
+    recording.are_valid_states(states) and every state in states {
+      if moves(state) returns offered { recording.has_valid_weights(offered) }
     }
   }
 
   // A refusal names a problem that the input really has.
   claim if fails Problem(problem) {
     match problem {
-      :no_states | :repeated_state(_) => move_graph.has_bad_states(states, problem)
+      :no_states | :repeated_state(_) => recording.has_bad_states(states, problem)
       :negative_weight(at) | :too_much_weight(at) =>
-        at < states.size and move_graph.has_bad_weights(moves(states[at]), at, problem)
+        at < states.size and recording.has_bad_weights(moves(states[at]), at, problem)
     }
   }
 
   // Each stray move is listed once, and nothing else is.
   claim if succeeds {
-    move_graph.are_distinct_strays(result.stray_moves, states.size) and every at in 0..states.size {
+    recording.are_distinct_strays(result.stray_moves, states.size) and every at in 0..states.size {
       if moves(states[at]) returns offered {
-        move_graph.lists_strays(result.stray_moves, at, offered, states)
+        recording.lists_strays(result.stray_moves, at, offered, states)
       }
     }
   }
 
   // `build` claims that its graph holds just what the author's functions say.
-  claim if succeeds and move_graph.build(states, cost, moves) returns (graph, _) {
+  claim if succeeds and recording.build(states, cost, moves) returns (graph, _) {
     result.states == states and is_true_of(graph, result) and can_be_trusted(graph, result)
   }
 
@@ -104,7 +106,7 @@ pub fn audit<State: Key + Copy + Owned, E>(
     }
   }
 
-  (graph, stray_moves) = move_graph.build(states, cost, moves)
+  (graph, stray_moves) = recording.build(states, cost, moves)
   proposals = proposals_of(graph)
   wrong_costs = costs.wrong_costs(graph)
   missing_reversals = missing_reversals_of(graph, proposals)

@@ -4,12 +4,14 @@
 part harm_proof
 
 import ./costs { WrongCost, is_wrong, lists_wrong_costs }
+import ./input { StrayMove }
 import ./kinds { KindSummary, are_summaries, is_blamed }
 import ./landscape {
   Group, costs_never_rise, is_best_cost, is_listed, lists_dead_ends, lists_islands, lists_traps,
   has_state,
 }
-import ./move_graph { MoveGraph, StrayMove }
+import ./lists { has_repeat }
+import ./move_graph { MoveGraph }
 import ./proposals {
   MissingReversal, UnevenPair, is_one_way, lists_missing_reversals, lists_uneven_pairs,
 }

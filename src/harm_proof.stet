@@ -2,8 +2,6 @@
 
 part of harm
 
-import ./lists
-
 pub proof fn no_findings(
   graph: MoveGraph,
   wrong: [WrongCost],
@@ -23,7 +21,7 @@ pub proof fn counts_show_faults<State>(
   strays: [StrayMove<State>],
   missing: [MissingReversal],
 ) {
-  require not lists.has_repeat(graph.kinds),
+  require not has_repeat(graph.kinds),
     lists_wrong_costs(graph, wrong),
     lists_missing_reversals(graph, missing),
     are_summaries(graph, kinds, wrong, strays, missing)

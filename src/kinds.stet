@@ -3,8 +3,9 @@
 part kinds_proof
 
 import ./costs { WrongCost }
-import ./lists
-import ./move_graph { Edge, MoveGraph, StrayMove }
+import ./input { StrayMove }
+import ./lists { has_repeat }
+import ./move_graph { Edge, MoveGraph }
 import ./proposals {
   MissingReversal, Proposal, are_proposals_of, compares_chances, is_likelier, is_uneven, out_of,
 }
@@ -31,7 +32,7 @@ pub fn summaries<State>(
   stray_moves: [StrayMove<State>],
   missing_reversals: [MissingReversal],
 ) -> List<KindSummary> {
-  spec are_distinct = not lists.has_repeat(graph.kinds)
+  spec are_distinct = not has_repeat(graph.kinds)
   claim if are_distinct and are_proposals_of(graph, proposals) {
     are_summaries(graph, result, wrong_costs, stray_moves, missing_reversals)
   }

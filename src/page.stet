@@ -3,8 +3,8 @@
 import json
 
 import ./costs { WrongCost }
+import ./input { StrayMove }
 import ./landscape { Group }
-import ./move_graph { StrayMove }
 
 pub data Page { examples: Size, excused: Set<Text> = Set(), lines: List<Text> }
 

@@ -2,7 +2,7 @@
 
 part removal_proof
 
-import ./lists
+import ./lists { has_repeat }
 import ./move_graph { Edge, MoveGraph }
 import ./reach { are_steps_of, can_reach, has_step }
 import ./routes
@@ -12,7 +12,7 @@ import ./steps { Step, reaches, reaches_all }
 // always safe to remove them all.
 pub fn unnecessary_kinds(graph: MoveGraph) -> List<Text> {
   claim lists_unnecessary(graph, result)
-  claim if not lists.has_repeat(graph.kinds) { not lists.has_repeat(result) }
+  claim if not has_repeat(graph.kinds) { not has_repeat(result) }
 
   var found = List<Text>()
   for at, kind in graph.kinds {
@@ -30,7 +30,7 @@ pub fn unnecessary_kinds(graph: MoveGraph) -> List<Text> {
 // Given a choice, it keeps the earlier kind, since authors tend to list their basic moves first.
 pub fn removable_together(graph: MoveGraph, candidates: [Text]) -> List<Text> {
   claim if lists_unnecessary(graph, candidates) { are_removable_together(graph, result) }
-  claim if not lists.has_repeat(candidates) { not lists.has_repeat(result) }
+  claim if not has_repeat(candidates) { not has_repeat(result) }
 
   var removed = List<Text>()
   for at, kind in reverse candidates {

@@ -2,9 +2,9 @@ part excused, wording
 
 import ./bias { BiasedState }
 import ./costs { WrongCost }
+import ./input { StrayMove }
 import ./kinds { KindSummary }
 import ./landscape { Group }
-import ./move_graph { StrayMove }
 import ./page { Page, headline, kind_name, summary_line }
 import ./proposals { MissingReversal, UnevenPair }
 

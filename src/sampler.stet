@@ -2,7 +2,9 @@
 
 import big { Integer }
 
-import ./move_graph { Edge, Move, MoveGraph, Node, Problem, StrayMove }
+import ./input { Move, Problem, StrayMove }
+import ./move_graph { Edge, MoveGraph, Node }
+import ./recording
 
 // The chance that a move is accepted once it's proposed. It needn't be in lowest terms.
 pub data Acceptance { numerator: Int, denominator: Int }
@@ -65,7 +67,7 @@ pub fn build<State: Key + Copy + Owned, E>(
 
   // The graph asks for each state's moves once, and in order.
   var acceptances = List<List<Chance>>()
-  (proposed, outside) = move_graph.build(states, cost, state => {
+  (proposed, outside) = recording.build(states, cost, state => {
     offered = moves(state)
     acceptances.push(acceptances_of(offered, acceptances.size))
     without_acceptances(offered)

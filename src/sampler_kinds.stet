@@ -2,7 +2,7 @@
 
 import ./balance { UnbalancedPair }
 import ./costs { WrongCost }
-import ./move_graph { StrayMove }
+import ./input { StrayMove }
 import ./sampler { Sampler }
 
 // One kind of move, with counts of the moves that it can propose and of its faults.

@@ -3,9 +3,9 @@ part sampler_wording
 import ./balance { UnbalancedPair }
 import ./costs { WrongCost }
 import ./gaps
+import ./input { StrayMove }
 import ./landscape { Group }
 import ./long_run { LongRun, Visits, max_states }
-import ./move_graph { StrayMove }
 import ./page { Page, headline, summary_line }
 import ./sampler_kinds { SamplerKind }
 
