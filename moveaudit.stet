@@ -12,9 +12,9 @@ import ./src/harm
 import ./src/input
 import ./src/kinds
 import ./src/landscape
-import ./src/lists
+import ./src/lists { has_repeat }
 import ./src/long_run
-import ./src/move_graph
+import ./src/move_graph { MoveGraph }
 import ./src/period
 import ./src/proposals { missing_reversals_of, proposals_of, uneven_pairs_of }
 import ./src/ratio
@@ -94,7 +94,7 @@ pub fn audit<State: Key + Copy + Owned, E>(
 
   // `build` claims that its graph holds just what the author's functions say.
   claim if succeeds and recording.build(states, cost, moves) returns (graph, _) {
-    result.states == states and is_true_of(graph, result) and can_be_trusted(graph, result)
+    result.states == states and is_true_of(graph, result)
   }
 
   // An audit is never clean if a move leads outside the states.
@@ -153,7 +153,6 @@ pub fn audit_sampler<State: Key + Copy + Owned, E>(
   claim if succeeds and sampler.build(states, cost, target_weight, moves) returns (built, strays) {
     result.states == states
       and result.stray_moves == strays
-      and has_true_routes(built.accepted(), result)
       and is_true_of_sampler(built, built.accepted(), result)
   }
 
@@ -193,53 +192,36 @@ pub fn audit_sampler<State: Key + Copy + Owned, E>(
   }
 }
 
-// What's proved of a report. The rest of it is tested.
-spec fn is_true_of<State>(graph: move_graph.MoveGraph, found: Report<State>) -> Bool {
+// What's proved of a report and its verdict. The rest of it is tested.
+spec fn is_true_of<State>(graph: MoveGraph, found: Report<State>) -> Bool {
+  has_no_fault = found.stray_moves.is_empty() and harm.has_sound_moves(graph)
   costs.lists_wrong_costs(graph, found.wrong_costs)
     and costs.has_each_once(found.wrong_costs)
     and proposals.lists_missing_reversals(graph, found.missing_reversals)
     and proposals.has_each_move_once(found.missing_reversals)
     and proposals.lists_uneven_pairs(graph, found.uneven_pairs)
     and proposals.has_each_pair_once(found.uneven_pairs)
-    and landscape.is_best_cost(graph, found.best_cost)
-    and landscape.lists_islands(graph, found.islands)
-    and landscape.lists_unreachable(graph, found.unreachable)
-    and landscape.lists_dead_ends(graph, found.dead_ends)
-    and landscape.lists_traps(graph, found.traps)
-    and removal.lists_unnecessary(graph, found.unnecessary_kinds)
-    and not lists.has_repeat(found.unnecessary_kinds)
-    and removal.are_removable_together(graph, found.removable_together)
-    and not lists.has_repeat(found.removable_together)
-}
-
-// The verdicts and the traps mean what a user takes them to mean.
-spec fn can_be_trusted<State>(graph: move_graph.MoveGraph, found: Report<State>) -> Bool {
-  has_no_fault = found.stray_moves.is_empty() and harm.has_sound_moves(graph)
-  found.is_connected() == harm.is_connected(graph)
-    and found.is_clean() == (has_no_fault and harm.is_connected(graph))
+    and has_true_routes(
+      graph,
+      found.best_cost,
+      found.islands,
+      found.unreachable,
+      found.dead_ends,
+      found.traps,
+      found.is_connected(),
+      found.unnecessary_kinds,
+      found.removable_together,
+    )
+    and not has_repeat(found.unnecessary_kinds)
+    and not has_repeat(found.removable_together)
     and harm.blames_rightly(graph, found.kinds, found.stray_moves)
-    and (every trap in found.traps { harm.is_real_trap(graph, trap) })
-    and harm.misses_no_trap(graph, found.traps)
+    and found.is_clean() == (has_no_fault and harm.is_connected(graph))
 }
 
-// What's proved of a sampler's groups, traps and kinds. `graph` has the moves that can be accepted.
-spec fn has_true_routes<State>(graph: move_graph.MoveGraph, found: SamplerReport<State>) -> Bool {
-  landscape.is_best_cost(graph, found.best_cost)
-    and landscape.lists_islands(graph, found.islands)
-    and landscape.lists_unreachable(graph, found.unreachable)
-    and landscape.lists_dead_ends(graph, found.dead_ends)
-    and landscape.lists_traps(graph, found.traps)
-    and (every trap in found.traps { harm.is_real_trap(graph, trap) })
-    and harm.misses_no_trap(graph, found.traps)
-    and removal.lists_unnecessary(graph, found.unnecessary_kinds)
-    and removal.are_removable_together(graph, found.removable_together)
-    and found.is_connected() == harm.is_connected(graph)
-}
-
-// What's proved of the rest of a sampler's report, and its verdict.
+// What's proved of a sampler's report and its verdict. `graph` has the moves that can be accepted.
 spec fn is_true_of_sampler<State>(
   sampler: Sampler,
-  graph: move_graph.MoveGraph,
+  graph: MoveGraph,
   found: SamplerReport<State>,
 ) -> Bool {
   has_no_fault = found.wrong_costs.is_empty() and found.stray_moves.is_empty()
@@ -248,8 +230,43 @@ spec fn is_true_of_sampler<State>(
     and costs.lists_wrong_costs(sampler.proposed, found.wrong_costs)
     and costs.has_each_once(found.wrong_costs)
     and balance.lists_unbalanced_pairs(sampler, found.unbalanced_pairs)
+    and has_true_routes(
+      graph,
+      found.best_cost,
+      found.islands,
+      found.unreachable,
+      found.dead_ends,
+      found.traps,
+      found.is_connected(),
+      found.unnecessary_kinds,
+      found.removable_together,
+    )
     and found.keeps_target == crowd.is_target_kept(sampler)
     and (found.period is not none) == harm.is_connected(graph)
     and (if found.period is some(length) { period.is_period(sampler, length) })
     and found.is_clean() == (has_no_fault and settles)
+}
+
+// What both audits prove of their groups, their traps and the kinds that can be removed.
+spec fn has_true_routes(
+  graph: MoveGraph,
+  best_cost: Int,
+  islands: [Group],
+  unreachable: [Group],
+  dead_ends: [Group],
+  traps: [Group],
+  is_connected: Bool,
+  unnecessary_kinds: [Text],
+  removable_together: [Text],
+) -> Bool {
+  landscape.is_best_cost(graph, best_cost)
+    and landscape.lists_islands(graph, islands)
+    and landscape.lists_unreachable(graph, unreachable)
+    and landscape.lists_dead_ends(graph, dead_ends)
+    and landscape.lists_traps(graph, traps)
+    and (every trap in traps { harm.is_real_trap(graph, trap) })
+    and harm.misses_no_trap(graph, traps)
+    and is_connected == harm.is_connected(graph)
+    and removal.lists_unnecessary(graph, unnecessary_kinds)
+    and removal.are_removable_together(graph, removable_together)
 }
