@@ -9,6 +9,7 @@ import ./move_graph { Edge, MoveGraph }
 import ./proposals {
   MissingReversal, Proposal, are_proposals_of, compares_chances, is_likelier, is_uneven, out_of,
 }
+import ./tally { Tally, tallies_of }
 
 // One kind of move, with counts of the moves that it can propose and of its faults.
 pub data KindSummary {
@@ -37,32 +38,9 @@ pub fn summaries<State>(
     are_summaries(graph, result, wrong_costs, stray_moves, missing_reversals)
   }
 
-  var kinds = Map.of(graph.kinds, name => (name, KindSummary { name }))
-  for node in graph.nodes {
-    invariant if are_distinct { are_counted(kinds, graph, [], stray_moves[..0], []) }
-
-    for edge in node.edges {
-      invariant if are_distinct { are_counted(kinds, graph, [], stray_moves[..0], []) }
-
-      if edge.weight > 0 { kinds.value_at(edge.kind).moves += 1 }
-    }
-  }
-
-  for at, move in wrong_costs {
-    invariant if are_distinct {
-      are_counted(kinds, graph, wrong_costs[..at], stray_moves[..0], [])
-    }
-
-    kinds[move.kind].wrong_costs += 1
-  }
-
-  for at, move in stray_moves {
-    invariant if are_distinct {
-      are_counted(kinds, graph, wrong_costs, stray_moves[..at], [])
-    }
-
-    kinds[move.kind].stray_moves += 1
-  }
+  var kinds = Map.of(tallies_of(graph, wrong_costs, stray_moves), tally => {
+    (tally.name, summary_of(tally))
+  })
 
   for at, move in missing_reversals {
     invariant if are_distinct {
@@ -75,6 +53,11 @@ pub fn summaries<State>(
   var found = kinds.values()
   for at, count in blame_counts(graph, proposals) { found[at].uneven_pairs = count }
   found
+}
+
+fn summary_of(tally: Tally) -> KindSummary {
+  Tally { name, moves, wrong_costs, stray_moves } = tally
+  KindSummary { name, moves, wrong_costs, stray_moves }
 }
 
 // For each kind, how many uneven pairs it has a part in.

@@ -4,6 +4,7 @@ import ./balance { UnbalancedPair }
 import ./costs { WrongCost }
 import ./input { StrayMove }
 import ./sampler { Sampler }
+import ./tally { tallies_of }
 
 // One kind of move, with counts of the moves that it can propose and of its faults.
 pub data SamplerKind {
@@ -26,18 +27,16 @@ pub fn summaries<State>(
   stray_moves: [StrayMove<State>],
   harmful_pairs: [UnbalancedPair],
 ) -> List<SamplerKind> {
-  var kinds = Map.of(sampler.proposed.kinds, name => (name, SamplerKind { name }))
-  for node in sampler.proposed.nodes {
-    for edge in node.edges {
-      if edge.weight > 0 { kinds.value_at(edge.kind).moves += 1 }
+  tallies = tallies_of(sampler.proposed, wrong_costs, stray_moves)
+  pair_counts = balance.count_by_kind(sampler, harmful_pairs)
+  List.filled_by(tallies.size, kind => {
+    tally = tallies[kind]
+    SamplerKind {
+      name: tally.name,
+      moves: tally.moves,
+      wrong_costs: tally.wrong_costs,
+      stray_moves: tally.stray_moves,
+      unbalanced_pairs: pair_counts[kind],
     }
-  }
-
-  for move in wrong_costs { kinds[move.kind].wrong_costs += 1 }
-  for move in stray_moves { kinds[move.kind].stray_moves += 1 }
-  for kind, count in balance.count_by_kind(sampler, harmful_pairs) {
-    kinds.value_at(kind).unbalanced_pairs = count
-  }
-
-  kinds.values()
+  })
 }
