@@ -58,7 +58,7 @@ fn flow_along(sampler: Sampler, total: Integer, from: Size, indexes: [Size]) -> 
 
   total_weight = sampler.proposed.nodes[from].total_weight
   terms = indexes.map(index => accepted_weight(sampler, from, index))
-  weight = ratio.sum(terms)
+  weight = ratio.sum(terms, term => term)
   spec scale = Scale { parts: per_weight(sampler, from) }
   prove every at, term in terms {
     term.is_whole_in(scale.parts)

@@ -70,32 +70,22 @@ fn Ratio.plus(self, other: Ratio) -> Ratio {
   )
 }
 
-// Adding many terms one by one would go over the whole of the growing sum each time, so each half
-// is added up first.
-pub fn sum(terms: [Ratio]) -> Ratio {
-  decreases terms.size
-  claim is_total(result, terms)
+// Adds up a term for each item. Adding many one by one would go over the whole of the growing sum
+// each time, so each half is added up first.
+pub fn sum<T>(items: [T], term_of: fn(T) -> Ratio) -> Ratio {
+  decreases items.size
+  claim is_total(result, items.map(term_of))
 
-  match terms {
+  match items {
     [] => Ratio.zero()
-    [only] => only
+    [only] => term_of(only)
     else => {
-      (front, back) = (terms[..terms.size / 2], terms[terms.size / 2..])
-      (a, b) = (sum(front), sum(back))
+      half = items.size / 2
+      (a, b) = (sum(items[..half], term_of), sum(items[half..], term_of))
       total = a.plus(b)
-      prove every scale: Scale {
-        if terms.all(term => term.is_whole_in(scale.parts)) {
-          total.equals(terms.sum(term => term.count_in(scale.parts)), scale.parts)
-        }
-      } by {
-        counts_add(
-          total,
-          a,
-          b,
-          front.sum(term => term.count_in(scale.parts)),
-          back.sum(term => term.count_in(scale.parts)),
-          scale.parts,
-        )
+      prove is_total(total, items.map(term_of)) by {
+        totals_add(total, a, b, items[..half].map(term_of), items[half..].map(term_of))
+        prove items.map(term_of) == items[..half].map(term_of) + items[half..].map(term_of)
       }
 
       total

@@ -4,10 +4,10 @@ expect "{BigFraction(0, 5)}" == "0" and "{BigFraction(5, 5)}" == "1"
 type Part = Int where 1 <= it <= 6
 
 test "a sum is exact, and its lowest terms are those of a plain one" (terms: List<(i8, Part)>) {
-  ratios = terms.map(((above, below)) => Ratio(Integer.from_int(above), Integer.from_int(below)))
   sixtieths = terms.sum(((above, below)) => Int(above) * (60 / below))
   common = sixtieths.gcd(60)
-  total = sum(ratios).in_lowest_terms()
+  total = sum(terms, ((above, below)) => Ratio(Integer.from_int(above), Integer.from_int(below)))
+    .in_lowest_terms()
   expect total.numerator.to_int() == sixtieths / common
   expect total.denominator.to_int() == 60 / common
 }

@@ -59,6 +59,27 @@ proof fn counts_add(total: Ratio, a: Ratio, b: Ratio, x: Int, y: Int, scale: Int
   claim total.equals(x + y, scale)
 }
 
+proof fn totals_add(total: Ratio, a: Ratio, b: Ratio, front: [Ratio], back: [Ratio]) {
+  require is_sum(total, a, b), is_total(a, front), is_total(b, back)
+  claim is_total(total, front + back)
+
+  terms = front + back
+  prove every scale: Scale {
+    if terms.all(term => term.is_whole_in(scale.parts)) {
+      total.equals(terms.sum(term => term.count_in(scale.parts)), scale.parts)
+    }
+  } by {
+    counts_add(
+      total,
+      a,
+      b,
+      front.sum(term => term.count_in(scale.parts)),
+      back.sum(term => term.count_in(scale.parts)),
+      scale.parts,
+    )
+  }
+}
+
 pub proof fn counts_subtract(rest: Ratio, a: Ratio, b: Ratio, x: Int, y: Int, scale: Int) {
   require is_difference(rest, a, b), a.equals(x, scale), b.equals(y, scale)
 

@@ -23,7 +23,7 @@ pub fn keeps_target(sampler: Sampler, pairs: [UnbalancedPair]) -> Bool {
     }
 
     gains = touching[state].map(position => gain_from(pairs[position], state))
-    total = ratio.sum(gains)
+    total = ratio.sum(gains, gain => gain)
     prove if lists_unbalanced_pairs(sampler, pairs) {
       (total.numerator.value() == 0) == is_steady(sampler, state)
     } by {
