@@ -6,16 +6,16 @@ import ./costs { WrongCost }
 import ./input { StrayMove }
 import ./landscape { Group }
 
-pub data Page { examples: Size, excused: Set<Text> = Set(), lines: List<Text> }
+pub const wrong_costs_title = "Wrong costs"
+pub const stray_moves_title = "Moves to invalid states"
 
-pub fn headline(
-  is_clean: Bool,
-  state_count: Size,
-  best_cost: Int,
-  has_excused_faults: Bool = false,
-) -> Text {
-  all_clear = if has_excused_faults { "No unexcused faults" } else { "No faults" }
-  verdict = if is_clean { all_clear } else { "Faults found" }
+pub data Page { examples: Size, lines: List<Text> }
+
+pub fn verdict_of(is_clean: Bool) -> Str {
+  if is_clean { "No faults" } else { "Faults found" }
+}
+
+pub fn headline(verdict: Str, state_count: Size, best_cost: Int) -> Text {
   "{verdict} in {state_count.with_noun("state", "states")}. The best cost is {best_cost}."
 }
 
@@ -36,36 +36,6 @@ pub fn Page.section<T>(
   }
 }
 
-// A section whose findings name their kind. Those of excused kinds come last, so that they don't
-// crowd out the others.
-pub fn Page.moves<T>(edit self, title: Str, moves: [T], kind: fn(T) -> Text, line: fn(T) -> Text) {
-  if @excused.is_empty() { return @section(title, moves, line) }
-
-  var first = List<Size>(), last = List<Size>()
-  for at, move in moves {
-    if @excused.has(kind(move)) { last.push(at) } else { first.push(at) }
-  }
-
-  @section(title, first + last, at => line(moves[at]))
-}
-
-// `names` has the names of the valid states, and `name` gives any other's.
-pub fn Page.bad_moves<State>(
-  edit self,
-  wrong_costs: [WrongCost],
-  stray_moves: [StrayMove<State>],
-  names: [Text],
-  name: fn(State) -> Text,
-) {
-  @moves("Wrong costs", wrong_costs, move => move.kind, move => wrong_cost_line(move, names))
-  @moves(
-    "Moves to invalid states",
-    stray_moves,
-    move => move.kind,
-    move => stray_line(move, names, name),
-  )
-}
-
 pub fn Page.groups(
   edit self,
   islands: [Group],
@@ -83,10 +53,12 @@ pub fn Page.groups(
   @section("Local traps", traps, group => group_line(group, names))
 }
 
-pub fn Page.removal(edit self, unnecessary: [Text], together: [Text]) {
+// Names the kinds that can be removed, if there are any, and then gives the `warning`.
+pub fn Page.removal(edit self, unnecessary: [Text], together: [Text], warning: Str? = none) {
   if unnecessary.is_empty() { return }
   @lines.push("Each unnecessary by itself: {kind_names(unnecessary)}")
   @lines.push("Removable together: {kind_names(together)}")
+  if warning is some(line) { @lines.push(line) }
 }
 
 // A name is put in quotes if it could otherwise be read as another kind, as several or as none.
@@ -99,29 +71,27 @@ pub fn kind_name(kind: Str) -> Text {
 
 fn kind_names(kinds: [Text]) -> Text { kinds.map(kind => kind_name(kind)).join(", ") }
 
+pub fn mark_of(is_faulty: Bool) -> Str {
+  if is_faulty { "FAULTY" } else { "ok" }
+}
+
 // A kind's line. `faults` has a count of each sort of fault, and what one is called.
-pub fn summary_line(
-  kind: Str,
-  moves: Int,
-  is_faulty: Bool,
-  faults: [(Int, Str)],
-  is_excused: Bool = false,
-) -> Text {
+pub fn summary_line(kind: Str, mark: Str, moves: Int, faults: [(Int, Str)]) -> Text {
   var counts: List<Text> = [moves.with_noun("move", "moves")]
   for (count, fault) in faults {
     if count > 0 { counts.push(count.with_noun(fault, "{fault}s")) }
   }
 
-  mark = if not is_faulty { "ok" } else if is_excused { "excused" } else { "FAULTY" }
   "{kind_name(kind)}: {mark}, {counts.join(", ")}"
 }
 
-fn wrong_cost_line(move: WrongCost, names: [Text]) -> Text {
+pub fn wrong_cost_line(move: WrongCost, names: [Text]) -> Text {
   step = "{names[move.from]} -> {names[move.to]}"
   "{kind_name(move.kind)}: {step} claims {move.claimed}, but is {move.actual}"
 }
 
-fn stray_line<State>(move: StrayMove<State>, names: [Text], name: fn(State) -> Text) -> Text {
+// `names` has the names of the valid states, and `name` gives any other's.
+pub fn stray_line<State>(move: StrayMove<State>, names: [Text], name: fn(State) -> Text) -> Text {
   "{kind_name(move.kind)}: {names[move.from]} -> {name(move.to)}"
 }
 

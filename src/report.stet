@@ -5,7 +5,11 @@ import ./costs { WrongCost }
 import ./input { StrayMove }
 import ./kinds { KindSummary }
 import ./landscape { Group }
-import ./page { Page, headline, kind_name, summary_line }
+import ./lists { split_positions }
+import ./page {
+  Page, headline, kind_name, mark_of, stray_line, stray_moves_title, summary_line, verdict_of,
+  wrong_cost_line, wrong_costs_title,
+}
 import ./proposals { MissingReversal, UnevenPair }
 
 // All that an audit found. It refers to a state by its position in `states`.

@@ -5,8 +5,12 @@ import ./costs { WrongCost }
 import ./gaps
 import ./input { StrayMove }
 import ./landscape { Group }
+import ./lists { split_positions }
 import ./long_run { LongRun, Visits, max_states }
-import ./page { Page, headline, summary_line }
+import ./page {
+  Page, headline, mark_of, stray_line, stray_moves_title, summary_line, verdict_of, wrong_cost_line,
+  wrong_costs_title,
+}
 import ./sampler_kinds { SamplerKind }
 
 // All that the audit of a sampler found. A field that a `Report` has too means the same here,

@@ -2,6 +2,10 @@
 
 part of sampler_report
 
+// Whether a kind can be removed only goes by which states can be reached.
+const removal_warning =
+  "Removing a kind can spoil the target or the period, so audit again without it."
+
 pub SamplerReport<State: Shown> is Shown {
   fn text(self) -> Text { @describe(state => "{state}") }
 }
@@ -10,10 +14,12 @@ pub SamplerReport<State: Shown> is Shown {
 // says how a state is written.
 pub fn SamplerReport.describe(self, name: fn(State) -> Text, examples: Size = 3) -> Text {
   names = @states.map(name)
-  var page = Page { examples, lines: [headline(@is_clean(), @states.size, @best_cost)] }
+  first_line = headline(verdict_of(@is_clean()), @states.size, @best_cost)
+  var page = Page { examples, lines: [first_line] }
   page.lines.append(@verdict_lines())
   page.section("Move kinds", @kinds, kind_line, limit: @kinds.size)
-  page.bad_moves(@wrong_costs, @stray_moves, names, name)
+  page.section(wrong_costs_title, @wrong_costs, move => wrong_cost_line(move, names))
+  page.section(stray_moves_title, @stray_moves, move => stray_line(move, names, name))
   @add_pairs(edit page, names)
   if @long_run is :found(visits) {
     by_gap = gaps.largest_first(visits, @kinds.sum(kind => kind.moves))
@@ -21,13 +27,7 @@ pub fn SamplerReport.describe(self, name: fn(State) -> Text, examples: Size = 3)
   }
 
   page.groups(@islands, @unreachable, @dead_ends, @traps, names)
-  page.removal(@unnecessary_kinds, @removable_together)
-  if not @removable_together.is_empty() {
-    page.lines.push(
-      "Removing a kind can spoil the target or the period, so audit again without it."
-    )
-  }
-
+  page.removal(@unnecessary_kinds, @removable_together, warning: removal_warning)
   page.lines.join("\n")
 }
 
@@ -69,7 +69,7 @@ fn SamplerReport.distance_text(self, visits: Visits) -> Text {
 }
 
 fn kind_line(kind: SamplerKind) -> Text {
-  summary_line(kind.name, kind.moves, kind.is_faulty(), [
+  summary_line(kind.name, mark_of(kind.is_faulty()), kind.moves, [
     (kind.wrong_costs, "wrong cost"),
     (kind.stray_moves, "invalid destination"),
     (kind.unbalanced_pairs, "unbalanced pair"),
@@ -83,11 +83,7 @@ fn SamplerReport.add_pairs(self, edit page: Page, names: [Text]) {
     return page.section("Unbalanced pairs that cancel out", pairs, pair => pair_line(pair, names))
   }
 
-  var two_way = List<Size>(), one_way = List<Size>()
-  for at, pair in pairs {
-    if pair.reverse_hastings is none { one_way.push(at) } else { two_way.push(at) }
-  }
-
+  (one_way, two_way) = split_positions(pairs, pair => pair.reverse_hastings is none)
   page.section("Unbalanced pairs", two_way, at => pair_line(pairs[at], names))
   page.section(
     "Unbalanced pairs with nothing proposed back",

@@ -29,17 +29,16 @@ fn Report.describe_verdict(
   examples: Size,
 ) -> Text {
   names = @states.map(name)
-  has_excused_faults = @kinds.any(kind => kind.is_faulty() and excused.has(kind.name))
-  first_line = headline(is_clean, @states.size, @best_cost, has_excused_faults)
-  var page = Page { examples, excused, lines: [first_line] }
+  has_excused_faults = @kinds.any(kind => is_let_off(kind, excused))
+  verdict = if is_clean and has_excused_faults {
+    "No unexcused faults"
+  } else {
+    verdict_of(is_clean)
+  }
+
+  var page = Page { examples, lines: [headline(verdict, @states.size, @best_cost)] }
   page.section("Move kinds", @kinds, kind => kind_line(kind, excused), limit: @kinds.size)
-  page.bad_moves(@wrong_costs, @stray_moves, names, name)
-  page.moves(
-    "Missing reversals",
-    @missing_reversals,
-    move => move.kind,
-    move => reversal_line(move, names),
-  )
+  @add_bad_moves(edit page, excused, names, name)
   page.section("Uneven proposals", @uneven_pairs, pair => uneven_line(pair, names))
 
   most_biased = @biased_states.sorted_by(biased => -biased.gain.abs())
@@ -50,6 +49,61 @@ fn Report.describe_verdict(
   page.lines.join("\n")
 }
 
+fn Report.add_bad_moves(
+  self,
+  edit page: Page,
+  excused: Set<Text>,
+  names: [Text],
+  name: fn(State) -> Text,
+) {
+  add_moves(
+    edit page,
+    wrong_costs_title,
+    @wrong_costs,
+    excused,
+    move => move.kind,
+    move => { wrong_cost_line(move, names) },
+  )
+
+  add_moves(
+    edit page,
+    stray_moves_title,
+    @stray_moves,
+    excused,
+    move => move.kind,
+    move => { stray_line(move, names, name) },
+  )
+
+  add_moves(
+    edit page,
+    "Missing reversals",
+    @missing_reversals,
+    excused,
+    move => move.kind,
+    move => { reversal_line(move, names) },
+  )
+}
+
+// Adds a section whose findings name their kind. Those of excused kinds come last, so that they
+// don't crowd out the others.
+fn add_moves<T>(
+  edit page: Page,
+  title: Str,
+  moves: [T],
+  excused: Set<Text>,
+  kind: fn(T) -> Text,
+  line: fn(T) -> Text,
+) {
+  if excused.is_empty() { return page.section(title, moves, line) }
+  (last, first) = split_positions(moves, move => excused.has(kind(move)))
+  page.section(title, first + last, at => line(moves[at]))
+}
+
+// Whether a kind would be called faulty if it weren't excused.
+fn is_let_off(kind: KindSummary, excused: Set<Text>) -> Bool {
+  kind.is_faulty() and excused.has(kind.name)
+}
+
 fn kind_line(kind: KindSummary, excused: Set<Text>) -> Text {
   faults = [
     (kind.wrong_costs, "wrong cost"),
@@ -58,7 +112,8 @@ fn kind_line(kind: KindSummary, excused: Set<Text>) -> Text {
     (kind.uneven_pairs, "uneven pair"),
   ]
 
-  summary_line(kind.name, kind.moves, kind.is_faulty(), faults, is_excused: excused.has(kind.name))
+  mark = if is_let_off(kind, excused) { "excused" } else { mark_of(kind.is_faulty()) }
+  summary_line(kind.name, mark, kind.moves, faults)
 }
 
 fn reversal_line(move: MissingReversal, names: [Text]) -> Text {
