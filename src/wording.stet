@@ -62,7 +62,7 @@ fn Report.add_bad_moves(
     @wrong_costs,
     excused,
     move => move.kind,
-    move => { wrong_cost_line(move, names) },
+    move => wrong_cost_line(move, names),
   )
 
   add_moves(
@@ -71,7 +71,7 @@ fn Report.add_bad_moves(
     @stray_moves,
     excused,
     move => move.kind,
-    move => { stray_line(move, names, name) },
+    move => stray_line(move, names, name),
   )
 
   add_moves(
@@ -80,7 +80,7 @@ fn Report.add_bad_moves(
     @missing_reversals,
     excused,
     move => move.kind,
-    move => { reversal_line(move, names) },
+    move => reversal_line(move, names),
   )
 }
 
