@@ -2,15 +2,15 @@
 //
 // A search for each would be too slow. So states that can all reach each other are first merged
 // into one circle, which answers most questions in linear time. Of the rest, those that have a
-// route through a hub are answered together, and those that have a short route by a short search.
-// The others take a pass over the graph for every 64 circles.
+// route through a busy circle are answered together, and those that have a short route by a short
+// search. The others take a pass over the graph for every 64 circles.
 
 part routes_proof
 
 import graph { Graph }
 
+import ./busy
 import ./circles { Circles, are_circles, circles_of, graph_of }
-import ./hubs
 import ./steps { Step, are_within, reaches, reaches_all, stays_inside }
 
 // Whether `steps` give each of the `trips` a route from its first state to its second.
@@ -43,22 +43,26 @@ fn between_circles(steps: [Step], labels: [Size]) -> List<Step> {
 }
 
 // The same question as `has_routes`, where each link comes after all the links that it leads to.
-fn has_one_way_routes(state_count: Size, links: [Step], trips: [Step]) -> Bool {
-  proved require are_in_order(links), are_within(links, state_count), are_within(trips, state_count)
+fn has_one_way_routes(circle_count: Size, links: [Step], trips: [Step]) -> Bool {
+  proved require are_in_order(links),
+    are_within(links, circle_count),
+    are_within(trips, circle_count)
   claim result == reaches_all(links, trips)
 
-  // The trips that are left have no route through a hub, so the searches can stop at one.
-  is_hub = hubs.find_hubs(state_count, links)
-  by_goal = hubs.other_trips(links, is_hub, trips).sorted_by(((_, to)) => to)
-  sources =
-    graph_of(state_count, links.filter(((_, to)) => not is_hub[to]).map(((from, to)) => (to, from)))
-  var known_goals = List.filled_by(state_count, state => state), done: Size = 0
+  // The trips that are left have no route through a busy circle, so the searches can stop at one.
+  is_busy = busy.find_busy(circle_count, links)
+  by_goal = busy.other_trips(links, is_busy, trips).sorted_by(((_, to)) => to)
+  sources = graph_of(
+    circle_count,
+    links.filter(((_, to)) => not is_busy[to]).map(((from, to)) => (to, from)),
+  )
+  var known_goals = List.filled_by(circle_count, circle => circle), done: Size = 0
   while done < by_goal.size {
     invariant done <= by_goal.size and reaches_all(links, by_goal[..done])
 
     done += count_short_trips(links, sources, by_goal[done..], edit known_goals)
     (_, first_goal) = by_goal.get(done) else break
-    goals = goals_reached(state_count, links, first_goal)
+    goals = goals_reached(circle_count, links, first_goal)
     while by_goal.get(done) is some((from, to)) and 0 <= to - first_goal < 64 {
       prove if reaches(links, from, to) { has_bit(goals[from], to - first_goal) } by {
         no_goal_is_missed(links, first_goal, goals, from, to - first_goal)
@@ -72,9 +76,9 @@ fn has_one_way_routes(state_count: Size, links: [Step], trips: [Step]) -> Bool {
   true
 }
 
-// Searches back from each trip's goal, nearest states first, and returns how many of the trips have
-// been given a route by the time that one hasn't. `sources` has the states that link to each state,
-// and `known_goals` has a goal that each state was found to reach.
+// Searches back from each trip's goal, nearest circles first, and returns how many of the trips
+// have been given a route by the time that one hasn't. `sources` has the circles that link to each
+// circle, and `known_goals` has a goal that each circle was found to reach.
 fn count_short_trips(
   links: [Step],
   sources: Graph,
@@ -98,14 +102,14 @@ fn count_short_trips(
 
     while known_goals[from] != goal {
       invariant are_known_goals(links, known_goals) and queue.first() == goal
-      invariant every state in queue { reaches(links, state, goal) }
+      invariant every circle in queue { reaches(links, circle, goal) }
       decreases steps_left + queue.size - next
 
-      state = queue.get(next) else return at
+      circle = queue.get(next) else return at
       next += 1
-      steps_left -= sources.successors(state).size
+      steps_left -= sources.successors(circle).size
       if steps_left < 0 { return at }
-      for source in sources.successors(state) {
+      for source in sources.successors(circle) {
         if known_goals[source] != goal {
           known_goals[source] = goal
           queue.push(source)
@@ -117,14 +121,14 @@ fn count_short_trips(
   trips.size
 }
 
-// Returns a word for each state, whose bit n is set if it can reach the state `first_goal + n`.
-fn goals_reached(state_count: Size, links: [Step], first_goal: Int) -> List<u64> {
+// Returns a word for each circle, whose bit n is set if it can reach the circle `first_goal + n`.
+fn goals_reached(circle_count: Size, links: [Step], first_goal: Int) -> List<u64> {
   proved require are_in_order(links), first_goal >= 0
-  claim result.size == state_count and are_goals_reached(links, first_goal, result)
+  claim result.size == circle_count and are_goals_reached(links, first_goal, result)
   claim reach_themselves(first_goal, result) and are_passed_back(links, result)
 
-  var goals = List.filled(state_count, u64(0))
-  for bit in 0..min(64, state_count - first_goal) { goals[first_goal + bit] = u64(1) << bit }
+  var goals = List.filled(circle_count, u64(0))
+  for bit in 0..min(64, circle_count - first_goal) { goals[first_goal + bit] = u64(1) << bit }
 
   for (from, to) in links {
     invariant are_goals_reached(links, first_goal, goals)

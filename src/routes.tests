@@ -51,18 +51,18 @@ test "routes agree with a plain search on more than 64 states" (seed: u64) {
   }
 }
 
-// There are more hubs than a word holds, and some routes that go through none of them.
+// There are more busy states than a word holds, and some routes that go through none of them.
 test "routes agree with a plain search where many states are busy" (seed: u64) {
-  (count, hubs) = (400, 80)
+  (count, busy_count) = (400, 80)
   var rng = random.new(seed), steps = List<Step>()
   for _ in 0..count {
     from = rng.below(count - 1)
     steps.push((from, rng.between(from + 1, count - 1)))
   }
 
-  for hub in rng.sample(List.filled_by(count - 2, at => at + 1), hubs) {
-    (before, after) = (rng.below(hub), rng.between(hub + 1, count - 1))
-    steps.append(List.filled(100, if rng.chance(0.5) { (before, hub) } else { (hub, after) }))
+  for middle in rng.sample(List.filled_by(count - 2, at => at + 1), busy_count) {
+    (before, after) = (rng.below(middle), rng.between(middle + 1, count - 1))
+    steps.append(List.filled(100, if rng.chance(0.5) { (before, middle) } else { (middle, after) }))
   }
 
   (possible, impossible) = draw_trips(count, steps, edit rng)

@@ -62,19 +62,19 @@ spec fn are_sources(links: [Step], sources: Graph) -> Bool {
 }
 
 spec fn are_known_goals(links: [Step], goals: [Int]) -> Bool {
-  every state, goal in goals { reaches(links, state, goal) }
+  every circle, goal in goals { reaches(links, circle, goal) }
 }
 
 // ## The words of goals
 
-spec fn is_true_word(links: [Step], first_goal: Int, state: Int, word: u64) -> Bool {
+spec fn is_true_word(links: [Step], first_goal: Int, circle: Int, word: u64) -> Bool {
   every bit in 0..64 {
-    if has_bit(word, bit) { reaches(links, state, first_goal + bit) }
+    if has_bit(word, bit) { reaches(links, circle, first_goal + bit) }
   }
 }
 
 spec fn are_goals_reached(links: [Step], first_goal: Int, goals: [u64]) -> Bool {
-  every state, word in goals { is_true_word(links, first_goal, state, word) }
+  every circle, word in goals { is_true_word(links, first_goal, circle, word) }
 }
 
 proof fn inherited_bits(links: [Step], first_goal: Int, from: Int, to: Int, had: u64, gained: u64) {
@@ -98,15 +98,15 @@ spec fn are_passed_back(links: [Step], goals: [u64]) -> Bool {
   }
 }
 
-// No link leads from a state that lacks a goal to one that has it, so no route does.
-proof fn no_goal_is_missed(links: [Step], first_goal: Int, goals: [u64], state: Int, bit: Int) {
+// No link leads from a circle that lacks a goal to one that has it, so no route does.
+proof fn no_goal_is_missed(links: [Step], first_goal: Int, goals: [u64], circle: Int, bit: Int) {
   require goals.size <= Int.max_value(),
     reach_themselves(first_goal, goals),
     are_passed_back(links, goals)
-  require 0 <= state < goals.size, 0 <= bit < 64, reaches(links, state, first_goal + bit)
-  claim has_bit(goals[state], bit)
+  require 0 <= circle < goals.size, 0 <= bit < 64, reaches(links, circle, first_goal + bit)
+  claim has_bit(goals[circle], bit)
 
-  if not has_bit(goals[state], bit) {
-    stays_inside(links, goals.map(word => not has_bit(word, bit)), state, first_goal + bit)
+  if not has_bit(goals[circle], bit) {
+    stays_inside(links, goals.map(word => not has_bit(word, bit)), circle, first_goal + bit)
   }
 }

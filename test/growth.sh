@@ -46,8 +46,8 @@ done
 
 for detour in state ring funnel diamond bypass; do
   check "audit_and_count_busy_detours(BITS, :$detour, 1, :sampler)" 13
-  for hubs in 1 128; do
-    check "audit_and_count_busy_detours(BITS, :$detour, $hubs, :plain)" 13
+  for busy_count in 1 128; do
+    check "audit_and_count_busy_detours(BITS, :$detour, $busy_count, :plain)" 13
   done
 done
 

@@ -11,9 +11,12 @@ fn main() {
   scale = if is_larger { 10 } else { 1 }
   timed("tours", () => round_trips(if is_larger { 10 } else { 9 }))
   timed("one-way line", () => one_way_line(100_000 * scale))
-  timed("hub", () => skips_over_hub(500_000 * scale, has_every_step: true))
-  timed("hub with a gap", () => skips_over_hub(500_000 * scale, has_every_step: false))
-  timed("ring as a hub", () => skips_over_ring(300_000 * scale))
+  timed("busy state", () => skips_over_busy_state(500_000 * scale, has_every_step: true))
+  timed(
+    "busy state with a gap",
+    () => skips_over_busy_state(500_000 * scale, has_every_step: false),
+  )
+  timed("busy ring", () => skips_over_ring(300_000 * scale))
   timed("restarts", () => excused_restarts(300_000 * scale))
   timed("star", () => star(10_000 * scale))
   timed("all pairs", () => all_pairs(if is_larger { 2000 } else { 600 }))
@@ -37,7 +40,7 @@ fn one_way_line(count: Size) -> Bool {
 }
 
 // Each skip has a detour of two steps through state `n`, unless the step to the last is left out.
-fn skips_over_hub(n: Size, has_every_step: Bool) -> Bool {
+fn skips_over_busy_state(n: Size, has_every_step: Bool) -> Bool {
   report = audit_numbers(2 * n + 1, from => {
     if from < n { return [move("step", n), move("skip", n + 1 + from)] }
     if from > n { return [] }

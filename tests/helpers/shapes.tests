@@ -107,24 +107,25 @@ fn steps_up(bits: Size, layout: Layout, state: Int) -> List<Int> {
   neighbors(bits, layout, state).filter(to => to > state)
 }
 
-// Where a skip's detour goes. A hub can be one state or a two-way ring. The detour can also be
-// gathered into it, spread out from it and meet again, or have nothing to do with it.
+// Where a skip's detour goes. What's busy can be one state or a two-way ring. The detour can also
+// be gathered into it, spread out from it and meet again, or have nothing to do with it.
 type Detour = state | ring | funnel | diamond | bypass
 type Audit = plain | sampler
 
 // One-way moves from 2^bits starts to as many ends. Each start can skip to its end, or get there by
-// a short detour. They're shared among this many `hubs`.
-fn audit_and_count_busy_detours(bits: Size, detour: Detour, hubs: Size, which: Audit) -> Int {
+// a short detour. They're shared among `busy_count` busy states or rings.
+fn audit_and_count_busy_detours(bits: Size, detour: Detour, busy_count: Size, which: Audit) -> Int {
   n = 1 << bits
-  var moves = List.filled(4 * n + 2 * hubs, List<Move<Int>>())
+  var moves = List.filled(4 * n + 2 * busy_count, List<Move<Int>>())
   for other in 0..n {
-    (middle, end, start, hub) = (n + other, 2 * n + other, 3 * n + other, 4 * n + other % hubs)
+    (middle, end, start, busy) =
+      (n + other, 2 * n + other, 3 * n + other, 4 * n + other % busy_count)
     routes: List<List<Int>> = match detour {
-      :state => [[start, hub, end]]
-      :ring => [[start, middle, end], [middle, n + (other + hubs) % n, middle]]
-      :funnel => [[start, n + other % (n / 8), hub, end]]
-      :diamond => [[start, hub, middle, hub + hubs, end]]
-      :bypass => [[other, hub, end], [start, middle, end]]
+      :state => [[start, busy, end]]
+      :ring => [[start, middle, end], [middle, n + (other + busy_count) % n, middle]]
+      :funnel => [[start, n + other % (n / 8), busy, end]]
+      :diamond => [[start, busy, middle, busy + busy_count, end]]
+      :bypass => [[other, busy, end], [start, middle, end]]
     }
 
     for route in routes {

@@ -1,19 +1,19 @@
-// Why two states whose words share a hub have a route between them.
+// Why two circles whose words share a busy one have a route between them.
 
-part of hubs
+part of busy
 
 spec fn are_routes(links: [Step], ahead: [u64], behind: [u64]) -> Bool {
   every start, word in ahead { is_true_ahead(links, behind, start, word) }
 }
 
-// Whether `start` reaches each state that has one of the hubs in `word` behind it.
+// Whether `start` reaches each circle that has one of the busy ones in `word` behind it.
 spec fn is_true_ahead(links: [Step], behind: [u64], start: Int, word: u64) -> Bool {
   every end, other in behind {
     if word & other != 0 { reaches(links, start, end) }
   }
 }
 
-// Whether `end` is reached from each state that has one of the hubs in `word` ahead of it.
+// Whether `end` is reached from each circle that has one of the busy ones in `word` ahead of it.
 spec fn is_true_behind(links: [Step], ahead: [u64], end: Int, word: u64) -> Bool {
   every start, other in ahead {
     if other & word != 0 { reaches(links, start, end) }
