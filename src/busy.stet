@@ -3,6 +3,7 @@
 
 part busy_proof
 
+import ./passes { are_true_words, has_bit, is_true_word, words_of }
 import ./steps { Step, reaches }
 
 // A flag for each circle, which is set if it's busy.
@@ -29,45 +30,11 @@ pub fn other_trips(links: [Step], is_busy: [Bool], trips: [Step]) -> List<Step> 
   var others = copy trips
   for batch in busy.chunks(64) {
     if others.is_empty() { break }
-    (ahead, behind) = busy_around(is_busy.size, links, batch)
+    ahead = words_of(is_busy.size, links, batch, :ahead)
+    behind = words_of(is_busy.size, links, batch, :behind)
+    proof shared_bits_are_routes(links, batch, ahead, behind)
     others.retain(((from, to)) => ahead[from] & behind[to] == 0)
   }
 
   others
-}
-
-// Returns two words for each circle. Bit n of the first is set if it reaches `busy[n]`, and of the
-// second if it's reached from there.
-fn busy_around(circle_count: Size, links: [Step], busy: [Int]) -> (List<u64>, List<u64>) {
-  claim are_routes(links, result.0, result.1)
-
-  var ahead = List.filled(circle_count, u64(0))
-  for bit, circle in busy {
-    invariant every circle, word in ahead {
-      word == 0
-        or any earlier in 0..min(bit, 64) { busy[earlier] == circle and word == u64(1) << earlier }
-    }
-
-    ahead[circle] = u64(1) << bit
-  }
-
-  var behind = copy ahead
-  for (from, to) in links {
-    invariant are_routes(links, ahead, behind)
-
-    (had, gained) = (ahead[from], ahead[to])
-    proof gaining_ahead(links, behind, from, to, had, gained)
-    ahead[from] = had | gained
-  }
-
-  for (from, to) in reverse links {
-    // This is the same pass, the other way round.
-    invariant are_routes(links, ahead, behind)
-
-    (had, gained) = (behind[to], behind[from])
-    proof gaining_behind(links, ahead, from, to, had, gained)
-    behind[to] = had | gained
-  }
-
-  (ahead, behind)
 }

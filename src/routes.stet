@@ -11,6 +11,7 @@ import graph { Graph }
 
 import ./busy
 import ./circles { Circles, are_circles, circles_of, graph_of }
+import ./passes { are_in_order, has_bit, words_of }
 import ./steps { Step, are_within, reaches, reaches_all, stays_inside }
 
 // Whether `steps` give each of the `trips` a route from its first state to its second.
@@ -62,13 +63,11 @@ fn has_one_way_routes(circle_count: Size, links: [Step], trips: [Step]) -> Bool 
 
     done += count_short_trips(links, sources, by_goal[done..], edit known_goals)
     (_, first_goal) = by_goal.get(done) else break
-    goals = goals_reached(circle_count, links, first_goal)
+    goals = List.filled_by(min(64, circle_count - first_goal), bit => first_goal + bit)
+    words = words_of(circle_count, links, goals, :ahead)
     while by_goal.get(done) is some((from, to)) and 0 <= to - first_goal < 64 {
-      prove if reaches(links, from, to) { has_bit(goals[from], to - first_goal) } by {
-        no_goal_is_missed(links, first_goal, goals, from, to - first_goal)
-      }
-
-      if not has_bit(goals[from], to - first_goal) { return false }
+      prove goals[to - first_goal] == to
+      if not has_bit(words[from], to - first_goal) { return false }
       done += 1
     }
   }
@@ -119,32 +118,4 @@ fn count_short_trips(
   }
 
   trips.size
-}
-
-// Returns a word for each circle, whose bit n is set if it can reach the circle `first_goal + n`.
-fn goals_reached(circle_count: Size, links: [Step], first_goal: Int) -> List<u64> {
-  proved require are_in_order(links), first_goal >= 0
-  claim result.size == circle_count and are_goals_reached(links, first_goal, result)
-  claim reach_themselves(first_goal, result) and are_passed_back(links, result)
-
-  var goals = List.filled(circle_count, u64(0))
-  for bit in 0..min(64, circle_count - first_goal) { goals[first_goal + bit] = u64(1) << bit }
-
-  for (from, to) in links {
-    invariant are_goals_reached(links, first_goal, goals)
-
-    // The links from `to` came earlier, so its word is complete.
-    had = goals[from]
-    gained = goals[to]
-    proof inherited_bits(links, first_goal, from, to, had, gained)
-    goals[from] = had | gained
-  }
-
-  goals
-}
-
-fn has_bit(word: u64, bit: Int) -> Bool {
-  require 0 <= bit < 64
-
-  (word >> bit) & 1 == 1
 }

@@ -46,13 +46,6 @@ proof fn merging_keeps_routes(
   }
 }
 
-// Whether each link leads to a lower number, and they're sorted by where they start.
-spec fn are_in_order(links: [Step]) -> Bool {
-  every at, link in links {
-    link.1 < link.0 and every earlier in links[..at] { earlier.0 <= link.0 }
-  }
-}
-
 // ## Short routes
 
 spec fn are_sources(links: [Step], sources: Graph) -> Bool {
@@ -63,50 +56,4 @@ spec fn are_sources(links: [Step], sources: Graph) -> Bool {
 
 spec fn are_known_goals(links: [Step], goals: [Int]) -> Bool {
   every circle, goal in goals { reaches(links, circle, goal) }
-}
-
-// ## The words of goals
-
-spec fn is_true_word(links: [Step], first_goal: Int, circle: Int, word: u64) -> Bool {
-  every bit in 0..64 {
-    if has_bit(word, bit) { reaches(links, circle, first_goal + bit) }
-  }
-}
-
-spec fn are_goals_reached(links: [Step], first_goal: Int, goals: [u64]) -> Bool {
-  every circle, word in goals { is_true_word(links, first_goal, circle, word) }
-}
-
-proof fn inherited_bits(links: [Step], first_goal: Int, from: Int, to: Int, had: u64, gained: u64) {
-  require links.has((from, to))
-  require is_true_word(links, first_goal, from, had), is_true_word(links, first_goal, to, gained)
-  claim is_true_word(links, first_goal, from, had | gained)
-}
-
-spec fn reach_themselves(first_goal: Int, goals: [u64]) -> Bool {
-  every bit in 0..64 {
-    if 0 <= first_goal + bit < goals.size { has_bit(goals[first_goal + bit], bit) }
-  }
-}
-
-// Whether each link's start has all the goals that its end has.
-spec fn are_passed_back(links: [Step], goals: [u64]) -> Bool {
-  are_within(links, goals.size) and every link in links {
-    every bit in 0..64 {
-      if has_bit(goals[link.1], bit) { has_bit(goals[link.0], bit) }
-    }
-  }
-}
-
-// No link leads from a circle that lacks a goal to one that has it, so no route does.
-proof fn no_goal_is_missed(links: [Step], first_goal: Int, goals: [u64], circle: Int, bit: Int) {
-  require goals.size <= Int.max_value(),
-    reach_themselves(first_goal, goals),
-    are_passed_back(links, goals)
-  require 0 <= circle < goals.size, 0 <= bit < 64, reaches(links, circle, first_goal + bit)
-  claim has_bit(goals[circle], bit)
-
-  if not has_bit(goals[circle], bit) {
-    stays_inside(links, goals.map(word => not has_bit(word, bit)), circle, first_goal + bit)
-  }
 }
