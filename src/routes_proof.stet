@@ -2,8 +2,6 @@
 
 part of routes
 
-// ## Routes between circles
-
 // Whether `links` are the `steps` that leave their circles, with each end moved to its circle.
 spec fn are_merged(steps: [Step], labels: [Size], links: [Step]) -> Bool {
   are_within(steps, labels.size)
@@ -44,16 +42,4 @@ proof fn merging_keeps_routes(
 
     stays_inside(links, is_entered, labels[start], labels[end])
   }
-}
-
-// ## Short routes
-
-spec fn are_sources(links: [Step], sources: Graph) -> Bool {
-  every to in 0..sources.node_count {
-    every from in sources.successors(to) { links.has((Int(from), to)) }
-  }
-}
-
-spec fn are_known_goals(links: [Step], goals: [Int]) -> Bool {
-  every circle, goal in goals { reaches(links, circle, goal) }
 }
