@@ -1,10 +1,10 @@
 # moveaudit
-A Stet package that checks the moves of a local search or a sampler. Faulty moves fail quietly: the search still runs, and just returns worse answers. Give `audit` an instance that's small enough to list, and it tries every move from every state. For a sampler that aims at a target and turns some moves down, use [`audit_sampler`](#auditing-a-sampler).
+This Stet package checks the moves of a local search or a sampler. Faulty moves fail quietly: the search still runs, and just returns worse answers. You give the package an instance that's small enough to list, and it tries every move from every state. It reports wrong cost updates, moves with no way back, states that can't be reached and bias in which states get visited.
 
 Add it to your project with `stet add DIR local/moveaudit`, where DIR is this folder.
 
-## An example
-This sampler steps left or right along a line. It looks fair, but the ends have only one move.
+## Auditing a search
+This search steps left or right along a line. It looks fair, but each end has only one move. Save it as your project's src/main.stet, and `stet run src/main.stet` prints the report below it.
 
 ```stet
 import local/moveaudit { Move, audit }
@@ -38,24 +38,28 @@ Biased states (4)
   2 gains 50.0% of an even share in one step
   and 1 more
 ```
-To mend it, give each end a second move that stays where it is. demo/ audits a search for round trips, and `stet run demo/main.stet` runs it.
+To mend it, give each end a second move that stays where it is. For a larger example, run `stet run demo/main.stet` in this folder, which audits a search for round trips.
 
-## What you supply
-- **States:** every valid state, once. Any type will do that can be a Map's key and owns its data, so use Text and not Str.
-- **A cost:** an Int, worked out in full, where lower is better. Scale fractional costs to whole units.
-- **Moves:** all that your search may propose from a state. A move's chance is its share of the `weight` of that state's moves, and each weighs 1 unless you say otherwise. A move of weight 0 is never proposed, so it isn't checked and leads nowhere.
-  - If your search turns down a proposal because it's invalid, list it as a move to the same state, with a change of 0.
-  - If it first picks one of two kinds evenly, and they have `a` and `b` moves here, give those moves the weights `b` and `a`. Where a kind has no moves, first give it one to the same state, or the other's would all weigh 0. If your search never picks such a kind, leave the weights at 1 there instead.
+### What you supply
+- **The states** are all the valid ones, each listed once. Any type will do that can be a Map's key and owns its data, so use Text and not Str.
+- **The cost** is an Int that you work out in full, where lower is better. Scale fractional costs to whole units.
+- **The moves** are all that your search may propose from a state. A move's chance is its share of the `weight` of that state's moves, and each weighs 1 unless you say otherwise. A move of weight 0 is never proposed, so it isn't checked and leads nowhere.
+
+If your search turns down a proposal because it's invalid, list it as a move to the same state, with a change of 0.
+
+If it first picks one of two kinds evenly, and they have `a` and `b` moves from a state, give those moves the weights `b` and `a`. Where a kind has no moves, first give it one to the same state, or the other's would all weigh 0. If your search never picks such a kind, leave the weights at 1 there instead.
 
 `audit` fails with a `Problem` if there are no states, a state is repeated, a weight is negative, or one state's weights add up to more than an Int holds.
 
-## What the report says
-A finding gives a state as its position in your list, and a move as `moves(states[from])[index]`.
+### What the report says
+`is_clean()` is true if no move has a fault and every state reaches every other, and `is_connected()` asks only the second. `faulty_kinds()` names the kinds that have a fault, and `describe(name, examples)` gives the text with your own names for states.
+
+The report's fields list the findings. Each gives a state as its position in your list, and a move as `moves(states[from])[index]`.
 
 | Field | What it lists |
 |-|-|
 | `wrong_costs` | Moves whose claimed change isn't the difference between the full costs |
-| `stray_moves` | Moves to something that isn't in your list |
+| `stray_moves` | Moves to something that isn't in your list. They take their share of the proposals, but lead nowhere |
 | `missing_reversals` | Moves that no move of any kind undoes in one step |
 | `uneven_pairs` | Two states where one is likelier to propose the other than the reverse, with both chances as fractions |
 | `biased_states` | States that gain or lose walkers in one step, if every state starts with one and every valid move is accepted |
@@ -66,11 +70,7 @@ A finding gives a state as its position in your list, and a move as `moves(state
 | `removable_together` | Kinds that can all be removed at once |
 | `kinds` | Each kind's counts of moves and faults |
 
-`faulty_kinds()` names the kinds that have a fault, `is_connected()` says whether every state reaches every other, and `is_clean()` asks for no faults and that too. `describe(name, examples)` is the text above, with your own names for states.
-
-An unnecessary kind may still speed a search up or lead out of traps, and removing it changes the other moves' chances, so audit again afterward. Uneven pairs matter to a sampler, and seldom to an optimizer. If your sampler applies a Hastings correction they're expected, and `audit_sampler` checks that correction.
-
-**The cause of a fault may be another kind.** In both audits each kind is judged by its own moves. If "add" and "drop" undo each other, and a third kind upsets the same two states, all three are called faulty. A kind can also upset others and not be named, just by taking a share of one state's proposals.
+Uneven pairs matter to a sampler, and seldom to an optimizer. They're expected if your sampler applies a Hastings correction, which `audit_sampler` checks.
 
 ## Excusing a kind
 Some moves are faulty on purpose. This optimizer's restart has no way back, and claims no change, since the search works the cost out afresh after it. Give its name to the report's `excusing`.
@@ -115,16 +115,12 @@ Biased states (5)
 Each unnecessary by itself: restart
 Removable together: restart
 ```
-`excusing` returns an `ExcusedReport`, which has its own `is_clean()`, `faulty_kinds()`, `describe` and text. Its field `report` is the audit just as it was, with every finding and count, as in `judged.report.traps`. Nothing in that field is excused, so ask `judged` itself for the verdict.
-- An excused kind is never called faulty, and its wrong costs and missing reversals don't count against the verdict. An uneven pair still counts if a kind that isn't excused is blamed for it.
-- **A stray move or a state that can't be reached always counts,** whatever is excused. If your search turns down an invalid restart, list that as a move to the same state.
-- An excused kind's moves are still proposed, so they can make another kind uneven. That's why the restart above is listed for state 0 too: without it, that state's steps would be likelier than the steps back.
-- Names match exactly. One that's repeated, or that no move has, does no harm.
+Names match exactly, and one that's repeated, or that no move has, does no harm. An excused kind is never called faulty, and its wrong costs and missing reversals don't count against the verdict. An uneven pair still counts if a kind that isn't excused is blamed for it. **A stray move or a state that can't be reached always counts,** whatever is excused.
 
-A sampler's kinds can't be excused.
+`excusing` returns an `ExcusedReport`, which has its own `is_clean()`, `faulty_kinds()` and `describe`. Its field `report` is the audit just as it was, as in `judged.report.traps`. Nothing in that field is excused, so ask `judged` itself for the verdict. A sampler's kinds can't be excused.
 
 ## Auditing a sampler
-A sampler proposes a move by weight, and then accepts it or stays put. This one aims at the shares 4/7, 2/7 and 1/7 by the Metropolis rule, and forgets that the ends of its line have only one move.
+A sampler aims at a target share for each state. It proposes a move by weight, and then accepts it or stays put. This one aims at 4/7, 2/7 and 1/7 by the Metropolis rule, and forgets that each end of its line has only one move.
 
 ```stet
 import local/moveaudit { Acceptance, SamplerMove, audit_sampler }
@@ -168,15 +164,18 @@ Long-run shares (3)
   0 has 0.444444444, and its target is 0.571428571
   2 has 0.111111111, and its target is 0.142857143
 ```
-To mend it, give the moves of each pair, both ways, their Hastings acceptances in place of their own. **A reported Hastings acceptance can be too large to give back,** since it's a fraction of any size, and both parts of an `Acceptance` are Ints. `to_int()` on its `numerator` or `denominator` is then none.
+To balance a pair, give its moves, both ways, their Hastings acceptances in place of their own. **Then audit again,** since balancing the pairs doesn't always mend a sampler. On a one-way ring those acceptances are all 0, which stops every move, and for two states that flip they can both be 1, which leaves a period of 2.
 
-Besides what `audit` takes, you supply:
-- **A target weight** for each state, which is an Int of at least 1. Its target share is its weight over the total.
-- **An acceptance** for each move, which is 1 unless you say otherwise. A move with acceptance 0 takes its share of the proposals but leads nowhere, so use that for one that your sampler turns down as invalid. It isn't stray, and is no link, detour or exit from a trap. Its cost is still checked if its destination is valid.
+A Hastings acceptance can also be too large to give back, since it's a fraction of any size and both parts of an `Acceptance` are Ints. `to_int()` on its `numerator` or `denominator` is then none.
 
-`audit_sampler` fails as `audit` does, or with a `SamplerProblem` that names a state, if a target weight is under 1, or a proposed move's acceptance is outside 0 to 1 or has a denominator under 1.
+### What else you supply
+- **A target weight** for each state is an Int of at least 1. The state's target share is its weight over the total.
+- **An acceptance** for each move is 1 unless you say otherwise. Use 0 for a move that your sampler turns down as invalid. Such a move takes its share of the proposals, but leads nowhere and isn't stray. Its cost is still checked if its destination is valid.
 
-Its report has these fields in place of `missing_reversals`, `uneven_pairs` and `biased_states`. The *flow* from one state to another is its target share times its chance of stepping there, by any move.
+`audit_sampler` fails as `audit` does. It also fails with a `SamplerProblem`, which names a state, if a target weight is under 1, or a proposed move's acceptance is outside 0 to 1 or has a denominator under 1.
+
+### What a sampler's report says
+It has these fields in place of `missing_reversals`, `uneven_pairs` and `biased_states`. The *flow* from one state to another is its target share times its chance of stepping there, by any move.
 
 | Field | What it has |
 |-|-|
@@ -187,65 +186,71 @@ Its report has these fields in place of `missing_reversals`, `uneven_pairs` and 
 
 A `Share` prints readably however tiny it is, as in 2.28850e-954, and `to_float()` gives the nearest F64.
 
-`is_clean()` asks for no wrong cost or stray move, that every state reaches every other, that the target is kept and that the period is 1. The chance of being in each state then tends to its target share, from any start, though it may take very long. Unbalanced pairs can cancel out, as on a one-way ring, so a kind is only blamed for one if the target isn't kept.
-
-**The audit can't tell which pair is the cause.** Once the target isn't kept, correct one-way moves are blamed too. So that neither sort crowds out the other, the text then has "Unbalanced pairs with nothing proposed back" after "Unbalanced pairs", each with its own count and examples. A move that's proposed but never accepted counts as proposed.
-
-**Removing a kind can spoil the target or the period, so audit again without it.** `unnecessary_kinds` and `removable_together` only go by which states can be reached. A kind that only stays put is always among the unnecessary ones, though it may be all that makes the period 1, or that evens out the other moves' chances. A text that names removable kinds ends with that warning.
+A sampler is clean if it has no wrong cost or stray move, every state reaches every other, the target is kept and the period is 1. The chance of being in each state then tends to its target share from any start, though that may take very long. Unbalanced pairs can cancel out, as on a one-way ring, so a kind is only blamed for one if the target isn't kept.
 
 ### Giving a temperature in whole weights
-At a temperature T, a state's share is in proportion to exp(-cost / T). Say that your costs run from `best` to `worst`.
-- **Exactly.** Pick whole numbers `a < b`, so that each unit of cost multiplies a share by a/b. That's T = 1 / ln(b/a), so 1/2 is about 1.44, and 9/10 about 9.49. Give a state the weight `a.pow(cost - best) * b.pow(worst - cost)`, and accept a rise of `d` with `Acceptance(a.pow(d), b.pow(d))`. The weights have to fit in an Int, so the costs can span 62 with 1/2, but only 18 with 9/10.
-- **By rounding,** for any T and any span. Take the whole part of 10^18 × exp(-(cost - best) / T), or 1 if that's 0. All the states that are over about 41 T worse than the best then weigh the same. Work each acceptance out from those whole weights, as the example does. Balance is decided exactly, so one that you round from exp() by itself will usually miss the target. **That miss can be large, and the reported distance is real.** Take a line of three states with costs 0, 50 and 1, where T is 1. If both steps up the barrier are rounded as the weights are, they're accepted with 1/10^18, and the shares miss by a distance of 0.23.
+At a temperature T, a state's share is in proportion to exp(-cost / T). If your costs run from `best` to `worst`, there are two ways to get whole weights.
+- **The exact way** is to pick whole numbers `a < b`, so that each unit of cost multiplies a share by a/b, and T is 1 / ln(b/a). Give a state the weight `a.pow(cost - best) * b.pow(worst - cost)`, and accept a rise of `d` with `Acceptance(a.pow(d), b.pow(d))`. The weights have to fit in an Int, so the costs can span 62 with 1/2, but only 18 with 9/10.
+- **Rounding** works for any T and any span. Take the whole part of 10^18 × exp(-(cost - best) / T), or 1 if that's 0. All the states that are over about 41 T worse than the best then weigh the same.
 
-## Size
-40,320 tours with 2.3 million moves take about 3 seconds and 350 MB, and 362,880 tours with 26 million take about 40 seconds and 3.5 GB. More than 2^30 states or moves cause a panic, where a move that has no route back counts twice.
+Work each acceptance out from the whole weights, as the example does. Balance is decided exactly, so one that you round from exp() by itself will usually miss the target. **That miss is real, and can be large.** On a line of three states with costs 0, 50 and 1, where T is 1, rounding the steps up as the weights are rounded leaves a distance of 0.23.
 
-`audit_sampler` takes about a second for 1.1 million moves, and 19 seconds and 5.3 GB for 13 million. If the target isn't kept, solving for the long-run shares adds a few seconds at 2,048 states. That many with a move between every two, all unbalanced, take 13 seconds and 2.2 GB. Exact sums over many different denominators grow faster than their terms: 20,000 from one state to another take 1.5 seconds.
+## Before you act on a report
+**The cause of a fault may be another kind.** Both audits judge each kind by its own moves. If "add" and "drop" undo each other, and a third kind upsets the same two states, all three are called faulty. A kind can also upset others and not be named, just by taking a share of one state's proposals. An excused kind still does that, which is why the restart above is listed for state 0 too.
 
-A one-way move's detour is quickly found if it goes through a busy state, or a busy group of states that all reach each other. A search of that shape takes about a second for 1.5 million moves, and 13 seconds for 15 million. A state or a group is busy if the other kinds' moves into and out of it number over half the square root of all the moves, which is about 600 of 1.5 million.
+**The audit can't tell which unbalanced pair is the cause.** Once the target isn't kept, correct one-way moves are blamed too. So the text then puts "Unbalanced pairs with nothing proposed back" after "Unbalanced pairs", each with its own count and examples. A move that's proposed but never accepted counts as proposed.
 
-In both audits, finding unnecessary kinds can take longer in three cases:
-- **Hundreds of kinds.** Each adds a few passes over all the moves. A million moves take half a second as one kind, and 20 seconds as 1,000 kinds. So keep a move's arguments out of its kind's name.
-- **One-way moves whose detours take three steps or more, and pass nothing busy.** The time is quadratic if a large part of the states is within that many steps of each move's end. A one-way line with leaps of half its length takes under a second for 100,000 states, and 45 seconds for a million. Skips across a tree that narrows to one state and widens again take 10 seconds for 1.5 million moves, even if their detours are only seven steps.
-- **Thousands of states that are nearly busy.** The work for two-step detours can then grow as the moves to the power 1.5. At 1.5 million moves, that about doubles the time.
+**Audit again after you remove a kind.** Calling a kind unnecessary only goes by which states can be reached. It may still speed a search up or lead out of traps, and removing it changes the other moves' chances. A kind that only stays put is always called unnecessary, though it may be all that keeps a sampler's target or makes its period 1. A sampler's text ends with this warning whenever it names removable kinds.
+
+## Size and speed
+These figures are rough, and the times differ several times over from one machine to another.
+
+For each million moves, either audit takes a second or two, and from about 150 to 400 MB. More than 2^30 states or moves cause a panic, where a move that has no route back counts twice.
+
+If a sampler's target isn't kept, solving for its long-run shares can add several seconds at 2,048 states. Exact sums over many different denominators grow faster than their terms, which shows once there are tens of thousands.
+
+In both audits, finding the unnecessary kinds is slower in three cases. A one-way move's detour is found quickly if it goes through something *busy*. That's a state, or a group of states that all reach each other, where the other kinds' moves in and out number over half the square root of all the moves.
+- **There are hundreds of kinds.** Each adds a few passes over all the moves, so keep a move's arguments out of its kind's name.
+- **One-way moves have detours of three steps or more that pass nothing busy.** The time is quadratic if a large part of the states is within that many steps of each move's end, as in a tree that narrows and widens again. A one-way line of a million states, with leaps of half its length, can take a minute or more.
+- **Thousands of states are nearly busy.** The work for two-step detours can then grow as the moves to the power 1.5.
 
 ## What's proved
-These hold whenever `audit` returns or fails. A move of weight 0 doesn't count as a move in any of them. A stray move takes its share of the proposals, but is no link, detour or exit from a trap.
-- **Input.** It's accepted exactly when it's valid and your functions don't fail. A `Problem` is one that the input really has, at the state that it names.
-- **Wrong costs.** A move between valid states is listed exactly when its claimed change is wrong, and the listed numbers are right.
-- **Stray moves.** A move is listed exactly when it leads outside your states, with its own kind and destination.
-- **Missing reversals.** A move between valid states is listed exactly when no move leads straight back.
-- **Uneven pairs.** Two states are listed exactly when their chances differ, with all moves to the same destination added together. Both fractions are right and in lowest terms, and two Fractions are `==` exactly when they're the same number.
-- **Groups.** The islands, unreachable groups, dead ends and traps are just those that the table above describes, with all their states and the right best costs.
-- **Traps.** A trap isn't a best solution, and every move out of it goes uphill. From any state, a search can get to a best one or into a listed trap without going uphill.
-- **Removal.** A kind is called unnecessary exactly when removing it leaves every state able to reach all that it could before. Removing all that are removable together loses no route either, and removing one more would.
-- **Verdicts.** `is_connected()` is true exactly when every state reaches every other. `is_clean()` is true exactly when that's so and there's no wrong cost, stray move, missing reversal or uneven pair.
+These hold whenever `audit` returns or fails. A move of weight 0 doesn't count as a move in any of them.
+- Input is accepted exactly when it's valid and your functions don't fail. A `Problem` is one that the input really has, at the state that it names.
+- The wrong costs, stray moves, missing reversals and uneven pairs are exactly those that the first table describes, with the right kinds, states and numbers. A stray move is never listed as a wrong cost or a missing reversal. Chances add together all the moves to the same destination. They're in lowest terms, so two `Fraction`s are `==` exactly when they're the same number.
+- The islands, unreachable groups, dead ends and traps are exactly those that it describes too, with all their states and the right best costs. From any state, a search can get to a best one or into a listed trap without going uphill.
+- The unnecessary kinds are exactly those that can each be removed without losing a route. Removing all that are removable together loses none either, and removing one more would.
 - None of those findings is listed twice.
-- **Blame.** A kind is called faulty exactly when it has a wrong cost, a stray move or a missing reversal, or its own moves are likelier one way than the other across an uneven pair.
-- **Excusing.** It changes no finding or count. It takes the kinds that you name out of `faulty_kinds()`, and leaves the rest. The audit is then clean exactly when no faulty kind is left, no move strays, and every state reaches every other, even if only by excused moves.
+- `is_connected()` and `is_clean()` are just as described above, where a fault is a wrong cost, a stray move, a missing reversal or an uneven pair.
+- A kind is called faulty exactly when it has a wrong cost, a stray move or a missing reversal, or its own moves are likelier one way than the other across an uneven pair.
+- Excusing changes no finding or count, and takes just the kinds that you name out of `faulty_kinds()`. The audit is then clean exactly when no faulty kind is left, no move strays, and every state reaches every other, even if only by excused moves.
 
-`audit_sampler` first records your costs, target weights, moves and acceptances, and lists the stray moves. That step is only tested, and so is which input it refuses. Whenever it returns, these hold of what it recorded.
-- **Unbalanced pairs.** Two states are listed exactly when their flows differ. They're listed once, with the larger flow first. Both flows and both Hastings acceptances have the right values, however large the numbers. That reducing a fraction keeps its value is checked on every call.
-- **The target.** `keeps_target` is true exactly when the flow into every state equals the flow out.
-- **The period.** There's one exactly when every state reaches every other, and it's the greatest common divisor of the lengths of all round trips.
-- **The verdict.** `is_clean()` is true exactly when no wrong cost or stray move is listed, every state reaches every other, the target is kept and the period is 1. That such a sampler tends to its target from any start is the convergence theorem for Markov chains, which isn't proved here.
-- **Wrong costs, groups, traps and removal** are as above, where a move that's never accepted has its cost checked, and leads nowhere.
+`audit_sampler` first checks and records your input, and lists the stray moves. That step is only tested. Whenever it returns, these hold of what it recorded.
+- Two states are listed as unbalanced exactly when their flows differ. They're listed once, with the larger flow first, and both flows and both Hastings acceptances have the right values, however large the numbers. That reducing a fraction keeps its value is checked on every call.
+- `keeps_target`, `period` and `is_clean()` are just as described above. That a clean sampler tends to its target is the convergence theorem for Markov chains, which is only tested here.
+- The wrong costs, groups, traps and removable kinds are the right ones, as they are for `audit`.
 
 ### Where the proofs stop
-- The rules above are proved if your states are Ints, and your functions don't log, draw random numbers or have any other effect.
-- Other states and functions go through the same code. Given the moves that were recorded, these are still proved: wrong costs, missing reversals, uneven and unbalanced pairs, groups, traps, removal, the target and the period. The rest is then only tested: checking and recording your input, stray moves, blame, excusing and the verdicts.
+- All of that is proved if your states are Ints, and your functions don't log, draw random numbers or have any other effect.
+- Other states and functions go through the same code. Given the moves that were recorded, the wrong costs, missing reversals, uneven and unbalanced pairs, groups, traps, removal, target and period are still proved. Checking and recording your input, stray moves, blame, excusing and the verdicts are then only tested.
 - It isn't proved that either audit ends, or that it never panics. Indexes and sums that aren't proved safe are checked at run time, and so is that each recorded move has a known kind and, unless it leads nowhere, a known state.
 - The claims of Stet's own std, big and graph packages are assumed.
 
-If your project runs `stet prove`, it proves some of this package's claims again, which takes up to half a minute the first time.
+If your project runs `stet prove`, it proves some of this package's claims again, which can take half a minute or so the first time.
 
-### What's only tested
-- Biased states, each kind's counts and the order of kinds are compared with slow and plain versions, as the proved findings are too. The generated searches have up to 90 states, whose values aren't their positions.
-- The printed report is compared line by line with the report's fields on those searches, and its headline and its advice on removal are tried against the search itself. It's compared again with no kind excused, every kind, each kind and all but each. Kinds with awkward names are read back from it.
-- The wording of a `Problem`, that each of your functions is called once for each state, and which of two stand-ins is kept are tested on examples.
-- The advice above on weighing two kinds is compared with the chances that it should give.
-- For a sampler, refusals are tested on examples. Stray moves, each kind's counts, `faulty_kinds()`, that fractions are in lowest terms and the text are compared with plain versions on generated samplers, as the proved findings are too. Those that are called clean are run for 2^400 steps from every start, and have to reach the target.
-- Long-run shares and the distance are worked out in floating point, by a method that never subtracts to find a share, and with exponents that don't run out. They're compared with exact solutions on up to 18 states, and with known answers on up to 2,048. Their order in the text is compared with their exact gaps.
-- The advice on temperatures, and on using the Hastings acceptances, is followed and audited. So is the advice to audit again after removing a kind.
-- Scripts audit searches of up to 2.3 million moves and samplers of up to 4.2 million, check on over forty shapes that the work grows little faster than the moves, and import the package into a new project, where they run the three examples above.
+## What's only tested
+The tests compare both audits with slow and plain versions, on generated searches and samplers of up to 90 states. These rest on tests alone:
+- Biased states, each kind's counts, the order of kinds, and which of two interchangeable kinds is kept are only tested. So is that each of your functions is called once for each state.
+- A sampler's faulty kinds are only tested, and so is that its fractions are in lowest terms.
+- The printed text is read back and compared with the report. The wording of a refusal is tested on examples.
+- Long-run shares and the distance are worked out in floating point. They're compared with exact solutions on up to 18 states, and with known answers on up to 2,048.
+- This page's three examples are run, and its advice on two kinds, temperatures, Hastings acceptances and removing a kind is followed and audited.
+- Inputs of a few million moves are audited, and on over forty shapes the work has to grow little faster than the moves.
+
+## Working on the package
+Start reading at moveaudit.stet, which has both audits and what they promise. It calls the modules in src/, where a file whose name ends in `_proof` has steps that only the prover needs. NOTES.md has the rules that a change must keep.
+- **tests/** has the tests of what a user sees, which `stet test` runs. The few tests of one module's insides are beside it in src/.
+- **tests/helpers/** has no tests. It has the generators, slow models and other code that the tests and scripts share.
+- **test/** has scripts, since that's the folder where `stet test --scripts` looks for them. They audit large inputs, count the work, and import the package into a new project.
+
+A change has to pass `stet prove --thorough`, and then `stet test --thorough --scripts`.
