@@ -18,6 +18,7 @@ proof fn shared_bit_is_route(links: [Step], busy: [Int], start: Int, end: Int, a
   require a & b != 0
   claim reaches(links, start, end)
 
+  // The route goes through the busy circle that the lowest shared bit stands for.
   bit = Int((a & b).trailing_zeros())
   prove 0 <= bit < 64 and has_bit(a, bit) and has_bit(b, bit) by bits
 }

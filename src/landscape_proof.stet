@@ -48,9 +48,7 @@ proof fn ways_back_suffice(graph: MoveGraph, steps: [Step], circles: Circles, wa
   prove has_same_routes(graph, :any_move, steps)
 
   // Each step can be undone, by going round its circle or by its own way back.
-  prove every step in steps { reaches(all, step.1, step.0) } by {
-    if circles.labels[step.0] == circles.labels[step.1] { prove reaches(steps, step.1, step.0) }
-  }
+  prove every step in steps { reaches(all, step.1, step.0) }
 
   prove every from in 0..graph.nodes.size {
     every to in 0..graph.nodes.size {

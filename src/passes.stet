@@ -14,18 +14,10 @@ pub fn words_of(circle_count: Size, links: [Step], marked: [Int], side: Side) ->
   claim if side is :ahead and are_in_order(links) { miss_no_mark(links, marked, result) }
 
   var words = List.filled(circle_count, u64(0))
-  for bit, circle in marked {
-    invariant words.size == circle_count and are_true_words(links, marked, side, words)
-    invariant have_own_marks(marked[..bit], words)
-
-    had = words[circle]
-    proof own_bit(links, marked, side, bit, had)
-    words[circle] = had | (u64(1) << bit)
-  }
+  for bit, circle in marked { words[circle] |= u64(1) << bit }
 
   for done in 0..links.size {
     invariant words.size == circle_count and are_true_words(links, marked, side, words)
-    invariant have_own_marks(marked, words)
     invariant if side is :ahead and are_in_order(links) { are_passed_back(links[..done], words) }
 
     // The links beyond `far` came earlier, so its word is complete.

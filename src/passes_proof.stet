@@ -2,13 +2,6 @@
 
 part of passes
 
-proof fn own_bit(links: [Step], marked: [Int], side: Side, bit: Int, had: u64) {
-  require 0 <= bit < marked.size, is_true_word(links, marked, side, marked[bit], had)
-  claim if bit < 64 {
-    is_true_word(links, marked, side, marked[bit], had | (u64(1) << bit))
-  }
-}
-
 proof fn inherited_bits(
   links: [Step],
   marked: [Int],

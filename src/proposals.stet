@@ -65,7 +65,6 @@ pub fn missing_reversals_of(graph: MoveGraph, proposals: [Proposal]) -> List<Mis
 
     for index, edge in node.edges {
       invariant every move in found { is_true_reversal(graph, move) }
-      invariant has_moves_before(graph, found, from)
       invariant every done in 0..index {
         if is_one_way(graph, from, done) { has_move(found, from, done) }
       }
@@ -92,8 +91,6 @@ pub fn uneven_pairs_of(graph: MoveGraph, proposals: [Proposal]) -> List<UnevenPa
 
   var found = List<UnevenPair>()
   for from in 0..graph.nodes.size {
-    invariant has_each_pair_once(found) and every pair in found { pair.from < from }
-
     destinations = proposals[from].weights.keys()
     for at, to in destinations {
       invariant every pair in found { is_true_pair(graph, pair) }

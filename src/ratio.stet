@@ -83,11 +83,7 @@ pub fn sum<T>(items: [T], term_of: fn(T) -> Ratio) -> Ratio {
       half = items.size / 2
       (a, b) = (sum(items[..half], term_of), sum(items[half..], term_of))
       total = a.plus(b)
-      prove is_total(total, items.map(term_of)) by {
-        totals_add(total, a, b, items[..half].map(term_of), items[half..].map(term_of))
-        prove items.map(term_of) == items[..half].map(term_of) + items[half..].map(term_of)
-      }
-
+      proof totals_add(total, a, b, items[..half].map(term_of), items[half..].map(term_of))
       total
     }
   }

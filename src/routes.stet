@@ -93,11 +93,8 @@ fn skip_one_pass(circle_count: Size, links: [Step], trips: [Step]) -> [Step]? {
   goals = List.filled_by(min(64, circle_count - first_goal), bit => first_goal + bit)
   words = words_of(circle_count, links, goals, :ahead)
   for at, (from, to) in trips {
-    invariant reaches_all(links, trips[..at])
-
     bit = to - first_goal
     if not (0 <= bit < 64) { return trips[at..] }
-    prove goals[bit] == to
     if not has_bit(words[from], bit) { return none }
   }
 

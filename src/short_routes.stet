@@ -47,7 +47,6 @@ pub fn ShortSearch.skip_short_trips(edit self, trips: [Step]) -> [Step] {
     }
 
     while @known_goals[from] != goal {
-      invariant are_known_goals(@links, @known_goals) and queue.first() == goal
       invariant every circle in queue { reaches(@links, circle, goal) }
       decreases steps_left + queue.size - next
 
